@@ -1,0 +1,43 @@
+// What was measured on the ground: the stations along a curve, and how far each may move.
+//
+// Every length is in whole millimeters. A positive shift is inward, toward the center of a curve
+// whose versines are positive.
+
+// These two bounds are far beyond any real curve. They make sure that the running sums fit in an
+// Int.
+pub const max_versine = 9999
+pub const max_stations = 1_000_000
+
+pub type Versine = Int where -max_versine <= it <= max_versine
+pub type Distance = Int where it >= 0
+
+// How far a station may shift. A side that has no distance is unlimited.
+pub type Limit = bridge | room(inward: Distance?, outward: Distance?)
+
+pub const unlimited: Limit = :room(none, none)
+
+pub data Station { name: Text, measured: Versine, limit: Limit = unlimited }
+
+pub fn Limit.allows(self, shift: Int) -> Bool {
+  // The track can always stay where it is, and on a bridge it has to.
+  claim if shift == 0 { result }
+  claim if self is :bridge { result == (shift == 0) }
+  claim if self is :room(inward, outward) {
+    result
+      == not ((inward is some(most) and shift > most) or (outward is some(far) and -shift > far))
+  }
+
+  match self {
+    :bridge => shift == 0
+    :room(some(inward), _) if shift > inward => false
+    :room(_, some(outward)) if shift < -outward => false
+    :room(_, _) => true
+  }
+}
+
+test "a shift may reach its limit, but not pass it" {
+  platform: Limit = :room(10, 40)
+  expect platform.allows(10) and not platform.allows(11)
+  expect platform.allows(-40) and not platform.allows(-41)
+  expect unlimited.allows(each(Int.min_value(), Int.max_value()))
+}
