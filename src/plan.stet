@@ -1,0 +1,91 @@
+// A surveyed curve with the versines that are proposed for it, and the rule for accepting them.
+import ./survey { Station, Versine, max_stations, max_versine }
+import ./worksheet { Difference, Row, first_sum_at, second_sum_at }
+
+pub type Plan { pub readonly stations: Frozen<List<Station>>, pub readonly proposed: List<Versine> }
+  where 1 <= stations.size <= max_stations and proposed.size == stations.size
+
+// A change would have made a versine too large, either way.
+pub data OutOfRange {}
+
+pub fn Plan.new(take stations: List<Station>, take proposed: List<Versine>) -> Plan {
+  require 1 <= stations.size <= max_stations and proposed.size == stations.size
+
+  Plan { stations: Frozen.of(stations), proposed }
+}
+
+pub fn Plan.size(self) -> Size { @stations.size }
+
+pub fn Plan.measured(self) -> List<Versine> { @stations.map(station => station.measured) }
+
+pub fn Plan.with_proposed(self, take proposed: List<Versine>) -> Plan {
+  require proposed.size == @size()
+  claim result.stations == @stations and result.proposed == proposed
+
+  Plan { stations: @stations, proposed }
+}
+
+pub fn Plan.propose(edit self, at: Size, versine: Versine) {
+  require at < @size()
+  claim @stations == old @stations
+  claim every other, now in @proposed {
+    now == if other == at { versine } else { (old @proposed)[other] }
+  }
+
+  @proposed[at] = versine
+}
+
+pub fn Plan.move_millimeter(edit self, from: Size, to: Size) {
+  require from < @size() and to < @size() and from != to
+  claim @proposed.sum() == (old @proposed).sum()
+  claim @stations == old @stations
+  claim fails == ((old @proposed)[from] == -max_versine or (old @proposed)[to] == max_versine)
+  claim if fails { @proposed == old @proposed }
+  claim if succeeds {
+    every at, now in @proposed {
+      now - (old @proposed)[at] == if at == from { -1 } else if at == to { 1 } else { 0 }
+    }
+  }
+
+  lowered = Versine.of(@proposed[from] - 1) else fail OutOfRange {}
+  raised = Versine.of(@proposed[to] + 1) else fail OutOfRange {}
+  @proposed[from] = lowered
+  @proposed[to] = raised
+}
+
+pub fn Plan.differences(self) -> List<Difference> {
+  claim result.size == @size()
+  claim every at, difference in result { difference == @proposed[at] - @stations[at].measured }
+
+  List.filled_by(@size(), at => Difference(@proposed[at] - @stations[at].measured))
+}
+
+pub fn Plan.rows(self) -> List<Row> { worksheet.work_out(@differences()) }
+
+// How a plan stands: where its two running sums end, and how many stations shift too far.
+pub data Verdict { first_sum: Int, second_sum: Int, over_limit: Size }
+
+pub fn Plan.verdict(self) -> Verdict {
+  rows = @rows()
+  end = rows[rows.size - 1]
+  var over_limit: Size = 0
+  for at, row in rows {
+    invariant (over_limit == 0)
+      == every done in 0..at { @stations[done].limit.allows(rows[done].shift) }
+
+    if not @stations[at].limit.allows(row.shift) { over_limit += 1 }
+  }
+
+  Verdict { first_sum: end.first_sum, second_sum: end.second_sum, over_limit }
+}
+
+pub fn Plan.is_accepted(self) -> Bool {
+  claim result
+    == (first_sum_at(@differences(), @size() - 1) == 0
+      and second_sum_at(@differences(), @size() - 1) == 0
+      and every at, station in @stations {
+        station.limit.allows(2 * second_sum_at(@differences(), at))
+      })
+
+  @verdict() == Verdict { first_sum: 0, second_sum: 0, over_limit: 0 }
+}
