@@ -1,0 +1,96 @@
+// Reads a survey from CSV, with a row for each station. README.md describes the columns.
+import csv
+import unicode
+import ./plan { Plan }
+import ./survey { Distance, Limit, Station, Versine, max_stations, max_versine }
+
+const columns: List<Text> = ["station", "versine", "limit", "proposed"]
+
+pub data Invalid { line: Size, reason: Text }
+
+// Without a `proposed` column, the plan starts out by leaving the track alone.
+pub fn parse(text: Str) -> Plan {
+  read_plan(text) catch csv.ParseError(e) {
+    fail Invalid { line: e.line, reason: "{e.kind.message()}" }
+  }
+}
+
+fn read_plan(text: Str) -> Plan {
+  var reader = csv.named_reader(text, ',')
+  reader.rename_columns(name => name.trim().lower_ascii())
+  if not reader.names.has("versine") { fail invalid(reader, "there's no column named versine") }
+
+  // If a misspelled `limit` were ignored, a plan could move a bridge.
+  if reader.names.first_where(name => not columns.has(name)) is some(unknown) {
+    fail invalid(reader, "the column \"{unknown}\" isn't one of {columns.join(", ")}")
+  }
+
+  var stations = List<Station>(), proposed = List<Versine>()
+  while reader.next() {
+    if stations.size == max_stations {
+      fail invalid(reader, "there are more than {max_stations.with_commas()} stations")
+    }
+
+    station = read_station(reader, stations.size)
+    has_proposal = not cell(reader, "proposed").is_empty()
+    proposed.push(if has_proposal { read_versine(reader, "proposed") } else { station.measured })
+    stations.push(station)
+  }
+
+  if stations.is_empty() { fail invalid(reader, "there are no stations") }
+  Plan.new(stations, proposed)
+}
+
+fn invalid(reader: csv.Reader, reason: Str) -> Invalid { Invalid { line: reader.line, reason } }
+
+// A column that's left out reads as blank.
+fn cell(reader: csv.Reader, column: Str) -> Text { unicode.trim(reader.get(column) else "") }
+
+fn read_station(reader: csv.Reader, position: Size) -> Station {
+  name = cell(reader, "station")
+  limit = parse_limit(cell(reader, "limit").lower_ascii())
+    else fail invalid(reader, `expected a limit such as "50", "in 10 out 40" or "bridge"`)
+
+  Station {
+    name: if name.is_empty() { "{position}" } else { name },
+    measured: read_versine(reader, "versine"),
+    limit,
+  }
+}
+
+fn read_versine(reader: csv.Reader, column: Str) -> Versine {
+  parse_versine(cell(reader, column)) else fail invalid(
+    reader,
+    "{column} must be whole millimeters, from -{max_versine} to {max_versine}",
+  )
+}
+
+pub fn parse_versine(text: Str) -> Versine? { Versine.of(try text.to_int()) }
+
+fn parse_distance(text: Str) -> Distance? { Distance.of(try text.to_int()) }
+
+fn parse_limit(text: Str) -> Limit? {
+  match text.words().list() {
+    [] => survey.unlimited
+    ["bridge"] => :bridge
+    [either] => :room(try parse_distance(either), try parse_distance(either))
+    ["in", inward] => :room(try parse_distance(inward), none)
+    ["out", outward] => :room(none, try parse_distance(outward))
+    ["in", inward, "out", outward] | ["out", outward, "in", inward] => {
+      :room(try parse_distance(inward), try parse_distance(outward))
+    }
+    else => none
+  }
+}
+
+// Writes a limit as a survey would.
+pub fn limit_text(limit: Limit) -> Text {
+  match limit {
+    :bridge => "bridge"
+    :room(none, none) => ""
+    :room(some(inward), none) => "in {inward}"
+    :room(none, some(outward)) => "out {outward}"
+    :room(some(inward), some(outward)) if inward == outward => "{inward}"
+    :room(some(inward), some(outward)) => "in {inward} out {outward}"
+  }
+}

@@ -1,0 +1,46 @@
+fn refusal(text: Str) -> Text {
+  _ = parse(text) catch e { return "{e.line}: {e.reason}" }
+  "accepted"
+}
+
+test "a column of versines is enough" {
+  plan = parse("versine\n0\n-7\n")
+  expect plan.stations.value
+    == [Station { name: "0", measured: 0 }, Station { name: "1", measured: -7 }]
+  expect plan.proposed == [0, -7]
+}
+
+test "a spreadsheet's export is read, whatever its order, case and spacing" {
+  plan =
+    parse("\u{feff}Limit, Versine,Station,Proposed\r\nBridge, 4 ,A,\r\nout 9 in 2,5,\"B, 2\",6\r\n")
+  expect plan.stations[0] == Station { name: "A", measured: 4, limit: :bridge }
+  expect plan.stations[1] == Station { name: "B, 2", measured: 5, limit: :room(2, 9) }
+  expect plan.proposed == [4, 6]
+}
+
+test "a bad versine is refused, with its line" {
+  expect refusal("versine,limit\n1,\n{each("", "1.5", "x", "10000", "-10000")},\n")
+    == "3: versine must be whole millimeters, from -9999 to 9999"
+  expect refusal("versine,proposed\n1,x").starts_with("2: proposed must be")
+}
+
+test "a limit that can't be understood is never taken for no limit" {
+  limit = each("brige", "-5", "in", "in x", "out -1", "in 1 in 2", "in 1 out x", "5 5")
+  expect refusal("versine,limit\n1,{limit}").starts_with("2: expected a limit")
+  expect refusal("versine,limits\n1,bridge").starts_with(`1: the column "limits" isn't one of`)
+  expect refusal("versine\n1,bridge").starts_with("2: ")
+}
+
+test "a file with no survey in it is refused" {
+  expect refusal(each("", "1\n2\n")) == "1: there's no column named versine"
+  expect refusal("versine\n").ends_with("there are no stations")
+}
+
+test "a limit reads back as it's shown" (limit: Limit) {
+  expect parse_limit(limit_text(limit)) == limit
+}
+
+test "no text makes the reader panic" (rows: Text) {
+  _ = refusal(rows)
+  _ = refusal("versine,limit\n{rows}")
+}
