@@ -1,0 +1,83 @@
+// A plan's worksheet as columns of numbers, and its verdict in words.
+import unicode
+import ./plan { Plan, Verdict }
+import ./survey_file { limit_text }
+import ./worksheet { Row }
+
+pub table Column | title: Str {
+  measured       | "Meas"
+  proposed       | "Prop"
+  difference     | "Diff"
+  first_sum      | "Sum 1"
+  second_sum     | "Sum 2"
+  shift          | "Shift"
+}
+
+pub type Sheet { pub readonly plan: Plan, rows: List<Row> }
+
+pub fn Sheet.new(plan: Plan) -> Sheet { Sheet { plan, rows: plan.rows() } }
+
+pub fn Sheet.cell(self, column: Column, at: Size) -> Int {
+  match column {
+    :measured => @plan.stations[at].measured
+    :proposed => @plan.proposed[at]
+    :difference => @rows[at].difference
+    :first_sum => @rows[at].first_sum
+    :second_sum => @rows[at].second_sum
+    :shift => @rows[at].shift
+  }
+}
+
+pub fn Sheet.column(self, column: Column) -> List<Int> {
+  List.filled_by(@plan.size(), at => @cell(column, at))
+}
+
+pub fn Sheet.is_over_limit(self, at: Size) -> Bool {
+  not @plan.stations[at].limit.allows(@rows[at].shift)
+}
+
+// One of the three conditions for accepting a plan.
+pub data Check { is_met: Bool, text: Text }
+
+pub fn checks(verdict: Verdict) -> List<Check> {
+  limits = if verdict.over_limit == 0 {
+    Check { is_met: true, text: "✓ Every shift is within its limit" }
+  } else {
+    Check {
+      is_met: false,
+      text: "✗ Over the limit at {verdict.over_limit.with_noun("station", "stations")}",
+    }
+  }
+
+  [
+    closure_check(:first_sum, verdict.first_sum),
+    closure_check(:second_sum, verdict.second_sum),
+    limits,
+  ]
+}
+
+fn closure_check(column: Column, end: Int) -> Check {
+  if end == 0 {
+    return Check { is_met: true, text: "✓ {column.title} closes at 0" }
+  }
+
+  Check { is_met: false, text: "✗ {column.title} ends at {end}" }
+}
+
+pub fn outcome(plan: Plan) -> Text {
+  if plan.is_accepted() { "ACCEPTED" } else { "NOT ACCEPTED" }
+}
+
+// The whole worksheet as plain text.
+pub fn Sheet.report(self) -> Text {
+  var lines = List<List<Text>>()
+  lines.push(["Station"] + Column.all.map(column => "{column.title}") + ["Limit"])
+  for at, station in @plan.stations {
+    limit = limit_text(station.limit) + if @is_over_limit(at) { " (over)" } else { "" }
+    lines.push([station.name] + Column.all.map(column => "{@cell(column, at)}") + [limit])
+  }
+
+  grid = unicode.format_table(lines, List.filled(1 + Column.all.size, unicode.Align.right))
+  conditions = checks(@plan.verdict()).map(check => check.text).join("\n")
+  "{grid}\n{conditions}\n{outcome(@plan)}"
+}
