@@ -1,13 +1,77 @@
 // The trainee's session, and what she can do in it. This module knows nothing about keys or the
 // screen.
-import ./plan { Plan }
+import ./change { Change, effect }
+import ./plan { OutOfRange, Plan }
+import ./survey { max_versine }
 
-pub type App { pub readonly plan: Plan, pub readonly selected: Size = 0 }
+const out_of_range = "A versine has to be a whole number from -{max_versine} to {max_versine}."
 
-pub fn App.new(take plan: Plan) -> App { App { plan } }
+pub type Mode =
+  | browsing
+  | carrying(from: Size)  // The millimeter stays in the plan until it's put down.
+
+pub type App {
+  pub readonly plan: Plan,
+  pub readonly selected: Size = 0,
+  pub readonly mode: Mode = :browsing,
+  // What the last action did, or why it did nothing.
+  pub readonly message: Text = "",
+  // How far the last change moved each station.
+  pub readonly last_effect: List<Int>,
+  last_move: Change? = none,
+}
+
+pub fn App.new(take plan: Plan) -> App { App { last_effect: List.filled(plan.size(), 0), plan } }
 
 pub fn App.select(edit self, at: Size) {
   require at < @plan.size()
 
   @selected = at
+}
+
+pub fn App.cancel(edit self) {
+  @mode = :browsing
+  @message = ""
+}
+
+// The change that's about to be made, if there is one.
+pub fn App.pending(self) -> Change? {
+  match @mode {
+    :carrying(from) if from != @selected => :move(from, @selected)
+    else => none
+  }
+}
+
+// How far the pending change would move each station, if it can be made.
+pub fn App.preview(self) -> List<Int>? {
+  after = (try @pending()).applied_to(@plan) catch OutOfRange(_) { return none }
+  effect(@plan, after)
+}
+
+pub fn App.pick_up(edit self) { @mode = :carrying(@selected) }
+
+pub fn App.put_down(edit self) {
+  pending = @pending()
+  @cancel()
+  if pending is some(change) { @make(change) }
+}
+
+pub fn App.repeat_move(edit self) {
+  if @last_move is some(change) { @make(change) } else { @message = "There's no move to repeat." }
+}
+
+fn App.make(edit self, change: Change) {
+  after = change.applied_to(@plan) catch OutOfRange(_) {
+    @message = out_of_range
+    return
+  }
+
+  if change is :move(_, _) { @last_move = change }
+  @commit(after, change.describe(@plan))
+}
+
+fn App.commit(edit self, take after: Plan, take message: Text) {
+  @last_effect = effect(@plan, after)
+  @plan = after
+  @message = message
 }

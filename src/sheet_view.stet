@@ -11,21 +11,27 @@ import ./survey_file { limit_text }
 const max_name_width = 12
 
 // A column grows to fit its numbers.
-data Widths { name: Size, numbers: List<Size>, limit: Size }
+data Widths { name: Size, numbers: List<Size>, limit: Size, effect: Size }
 
 // Returns the station that's selected now.
 pub fn show(app: App, sheet: Sheet) -> Size {
-  widths = measure(sheet)
-  header(widths)
-  selected =
-    ui.list("stations", app.plan.size(), app.selected, at => station_line(sheet, widths, at))
+  preview = app.preview()
+  effect = preview else app.last_effect
+  widths = measure(sheet, effect)
+  header(widths, if preview is none { "Moved" } else { "Next" })
+  selected = ui.list(
+    "stations",
+    app.plan.size(),
+    app.selected,
+    at => station_line(sheet, widths, at, effect[at]),
+  )
   totals(sheet, widths)
   selected
 }
 
 fn has_total(column: Column) -> Bool { column is :measured | :proposed | :difference }
 
-fn measure(sheet: Sheet) -> Widths {
+fn measure(sheet: Sheet, effect: [Int]) -> Widths {
   var name = "Station".size, limit = "Limit".size
   for station in sheet.plan.stations {
     name = max(name, unicode.display_width(station.name))
@@ -38,7 +44,9 @@ fn measure(sheet: Sheet) -> Widths {
     number_width(column.title, values)
   })
 
-  Widths { name: min(name, max_name_width), numbers, limit }
+  // An effect always has a sign, so it's as wide as a negative number.
+  effect_width = number_width("Moved", effect.map(moved => -moved.abs()))
+  Widths { name: min(name, max_name_width), numbers, limit, effect: effect_width }
 }
 
 fn number_width(title: Str, values: [Int]) -> Size {
@@ -49,18 +57,19 @@ fn cell(text: Str, width: Size, style: Style = styles.plain) {
   ui.label(text, style: style, align: :right, width: :fixed(width))
 }
 
-fn header(widths: Widths) {
+fn header(widths: Widths, effect_title: Str) {
   ui.row(gap: 1, () => {
     cell("Station", widths.name, styles.heading)
     for column in Column.all {
       cell(column.title, widths.numbers[Int(column)], styles.heading)
     }
 
+    cell(effect_title, widths.effect, styles.heading)
     ui.label("  Limit", style: styles.heading, width: :fixed(widths.limit + 2))
   })
 }
 
-fn station_line(sheet: Sheet, widths: Widths, at: Size) {
+fn station_line(sheet: Sheet, widths: Widths, at: Size, moved: Int) {
   station = sheet.plan.stations[at]
   is_over = sheet.is_over_limit(at)
   ui.row(gap: 1, () => {
@@ -70,9 +79,14 @@ fn station_line(sheet: Sheet, widths: Widths, at: Size) {
       cell("{sheet.cell(column, at)}", widths.numbers[Int(column)], style)
     }
 
+    cell(effect_text(moved), widths.effect, styles.accent)
     (flag, style) = if is_over { ("✗", styles.bad) } else { (" ", styles.muted) }
     ui.label("{flag} {limit_text(station.limit)}", style: style, width: :fixed(widths.limit + 2))
   })
+}
+
+fn effect_text(moved: Int) -> Text {
+  if moved == 0 { "" } else if moved > 0 { "+{moved}" } else { "{moved}" }
 }
 
 fn totals(sheet: Sheet, widths: Widths) {

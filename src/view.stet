@@ -11,8 +11,34 @@ pub fn show(edit app: App) {
   title_line(app.plan)
   app.select(sheet_view.show(app, Sheet(app.plan)))
   check_line(app.plan)
-  if ui.is_pressed(:char('q'), help: "quit") { ui.quit() }
+  ui.column(height: :fixed(2), () => ui.text(commentary(app)))
+  handle_keys(edit app)
   ui.key_help()
+}
+
+fn handle_keys(edit app: App) {
+  match app.mode {
+    :browsing => browsing_keys(edit app)
+    :carrying(_) => if ui.is_pressed(:char(' '), help: "put it down") { app.put_down() }
+  }
+
+  if app.mode is not :browsing and ui.is_pressed(:escape, help: "back") { app.cancel() }
+  if ui.is_pressed(:char('q'), help: "quit") { ui.quit() }
+}
+
+fn browsing_keys(edit app: App) {
+  if ui.is_pressed(:char(' '), help: "move") { app.pick_up() }
+  if ui.is_pressed(:char('.')) { app.repeat_move() }
+}
+
+fn commentary(app: App) -> Text {
+  if app.pending() is some(change) { return "Next: {change.describe(app.plan)}" }
+  match app.mode {
+    :browsing => app.message
+    :carrying(from) => {
+      "Carrying 1 mm from station {app.plan.stations[from].name}. Use ↑ and ↓ to choose where it goes."
+    }
+  }
 }
 
 fn title_line(plan: Plan) {

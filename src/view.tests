@@ -3,6 +3,8 @@ import extra/tui { Frame }
 import ./samples { plan_of }
 import ./survey
 
+const escape = "\x1b"
+const up = "\x1b[A"
 const down = "\x1b[B"
 const end = "\x1b[F"
 
@@ -46,4 +48,30 @@ test "the arrows choose a station" {
 test "a screen of any size can be drawn" (columns: u8, rows: u8) {
   var app = App.new(kinked()), session = ui.Session.new((Int(columns), Int(rows)))
   _ = render(edit session, edit app)
+}
+
+test "a carried millimeter shows what it would do, and changes nothing yet" {
+  screen = screen_after("{down} {down}{down}")
+  expect screen.contains("Shift Next") and screen.contains("\n5 0 0 0 0 0 0 -4")
+  expect screen.contains("Next: 1 mm from station 1 to station 3")
+}
+
+test "putting a millimeter down moves the track beyond it" {
+  screen = screen_after("{down} {down}{down} ")
+  expect screen.contains("Shift Moved") and screen.contains("\n5 0 0 0 0 -2 -4 -4")
+  expect screen.contains("\nTotal 32 32 0")
+}
+
+test "a move can be repeated" {
+  expect screen_after("{down} {down}{down} ..").contains("\n5 0 0 0 0 -6 -12 -4")
+  expect screen_after(".").contains("There's no move to repeat.")
+}
+
+test "a millimeter that's put back, or given up, changes nothing" {
+  expect screen_after(each("  ", " {down}{up}{escape}")) == screen_after("")
+}
+
+test "a move past the largest versine is refused" {
+  screen = screen_after(" {down} ", plan_of([5, 9999], [5, 9999]))
+  expect screen.contains("from -9999 to 9999") and screen.contains("\n0 5 5 0")
 }
