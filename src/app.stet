@@ -3,12 +3,14 @@
 import ./change { Change, effect }
 import ./plan { OutOfRange, Plan }
 import ./survey { max_versine }
+import ./survey_file { parse_versine }
 
 const out_of_range = "A versine has to be a whole number from -{max_versine} to {max_versine}."
 
 pub type Mode =
   | browsing
   | carrying(from: Size)  // The millimeter stays in the plan until it's put down.
+  | typing(at: Size, typed: Text)
 
 pub type App {
   pub readonly plan: Plan,
@@ -19,6 +21,7 @@ pub type App {
   // How far the last change moved each station.
   pub readonly last_effect: List<Int>,
   last_move: Change? = none,
+  earlier_plans: List<Frozen<Plan>> = [],
 }
 
 pub fn App.new(take plan: Plan) -> App { App { last_effect: List.filled(plan.size(), 0), plan } }
@@ -38,6 +41,7 @@ pub fn App.cancel(edit self) {
 pub fn App.pending(self) -> Change? {
   match @mode {
     :carrying(from) if from != @selected => :move(from, @selected)
+    :typing(at, typed) => :propose(at, try parse_versine(typed))
     else => none
   }
 }
@@ -60,6 +64,34 @@ pub fn App.repeat_move(edit self) {
   if @last_move is some(change) { @make(change) } else { @message = "There's no move to repeat." }
 }
 
+pub fn App.type_char(edit self, char: Char) {
+  @mode = match @mode {
+    :typing(at, typed) => :typing(at, "{typed}{char}")
+    else => :typing(@selected, "{char}")
+  }
+}
+
+pub fn App.erase_char(edit self) {
+  if edit @mode is :typing(_, typed) { _ = typed.pop() }
+}
+
+pub fn App.enter_versine(edit self) {
+  pending = @pending()
+  @cancel()
+  if pending is some(change) { @make(change) } else { @message = out_of_range }
+}
+
+pub fn App.reset(edit self) {
+  @commit(@plan.with_proposed(@plan.measured()), "The proposal is back to the measured versines.")
+}
+
+pub fn App.undo(edit self) {
+  match @earlier_plans.pop() {
+    some(earlier) => @switch_to(earlier.into_owned(), "Undone.")
+    none => @message = "There's nothing to undo."
+  }
+}
+
 fn App.make(edit self, change: Change) {
   after = change.applied_to(@plan) catch OutOfRange(_) {
     @message = out_of_range
@@ -71,6 +103,11 @@ fn App.make(edit self, change: Change) {
 }
 
 fn App.commit(edit self, take after: Plan, take message: Text) {
+  if after.proposed != @plan.proposed { @earlier_plans.push(Frozen.of(@plan)) }
+  @switch_to(after, message)
+}
+
+fn App.switch_to(edit self, take after: Plan, take message: Text) {
   @last_effect = effect(@plan, after)
   @plan = after
   @message = message

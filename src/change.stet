@@ -26,6 +26,9 @@ pub fn Change.describe(self, plan: Plan) -> Text {
       beyond = "all the track from station {plan.stations[max(from, to)].name} on"
       "1 mm {ends} shifts {beyond} by {sideways(2 * (from - to))}."
     }
+    :propose(at, versine) if versine == plan.proposed[at] => {
+      "{versine} mm is already proposed at station {plan.stations[at].name}, so nothing moves."
+    }
     :propose(at, versine) => {
       values = "{versine} mm in place of {plan.proposed[at]} at station {plan.stations[at].name}"
       swing = sideways(2 * (versine - plan.proposed[at]))

@@ -20,6 +20,7 @@ fn handle_keys(edit app: App) {
   match app.mode {
     :browsing => browsing_keys(edit app)
     :carrying(_) => if ui.is_pressed(:char(' '), help: "put it down") { app.put_down() }
+    :typing(_, _) => typing_keys(edit app)
   }
 
   if app.mode is not :browsing and ui.is_pressed(:escape, help: "back") { app.cancel() }
@@ -29,13 +30,30 @@ fn handle_keys(edit app: App) {
 fn browsing_keys(edit app: App) {
   if ui.is_pressed(:char(' '), help: "move") { app.pick_up() }
   if ui.is_pressed(:char('.')) { app.repeat_move() }
+  if ui.is_pressed(:char('u'), help: "undo") { app.undo() }
+  if ui.is_pressed(:char('r')) { app.reset() }
+  number_keys(edit app)
+}
+
+fn typing_keys(edit app: App) {
+  if ui.is_pressed(:enter, help: "propose it") { app.enter_versine() }
+  if ui.is_pressed(:backspace) { app.erase_char() }
+  number_keys(edit app)
+}
+
+fn number_keys(edit app: App) {
+  for char in "-0123456789".chars {
+    if ui.is_pressed(:char(char)) { app.type_char(char) }
+  }
 }
 
 fn commentary(app: App) -> Text {
-  if app.pending() is some(change) { return "Next: {change.describe(app.plan)}" }
+  next = app.pending().map(change => "Next: {change.describe(app.plan)}")
   match app.mode {
     :browsing => app.message
+    :typing(at, typed) => "Station {app.plan.stations[at].name}: {typed}_  {next else ""}"
     :carrying(from) => {
+      if next is some(description) { return description }
       "Carrying 1 mm from station {app.plan.stations[from].name}. Use ↑ and ↓ to choose where it goes."
     }
   }

@@ -75,3 +75,38 @@ test "a move past the largest versine is refused" {
   screen = screen_after(" {down} ", plan_of([5, 9999], [5, 9999]))
   expect screen.contains("from -9999 to 9999") and screen.contains("\n0 5 5 0")
 }
+
+test "a typed versine is proposed at Enter" {
+  expect screen_after("{down}-79\x7f").contains("Station 1: -7_")
+  expect screen_after("{down}-79\x7f\r").contains("\n1 4 -7 -11 -11 0 0")
+  expect screen_after("7{escape}") == screen_after("")
+}
+
+test "a typed versine that's no number, or too large, is refused" {
+  screen = screen_after("{each("-", "1-1", "10000", "99999999999999999999")}\r")
+  expect screen.contains("from -9999 to 9999") and screen.contains("\nTotal 32 32 0")
+}
+
+test "a reset can be undone" {
+  expect screen_after("7\rr").contains("\nTotal 32 32 0")
+  expect screen_after("7\rrru").contains("\nTotal 32 39 7")
+  expect screen_after("7\rruuu").contains("nothing to undo")
+}
+
+test "no keys change the survey, and undo goes back through every plan" (choices: List<u8>) {
+  var app = App.new(kinked()), session = ui.Session.new((80, 24)), seen = List<Plan>()
+  _ = render(edit session, edit app)
+  for choice in choices.first_items(60) {
+    before = app.plan
+    events = session.active_events().filter(event => event is not :key(:char('u'), _))
+    session.send_event(events[choice % events.size])
+    _ = render(edit session, edit app)
+    expect app.plan.stations == kinked().stations
+    if app.plan != before { seen.push(before) }
+  }
+
+  for plan in reverse seen {
+    app.undo()
+    expect app.plan == plan
+  }
+}
