@@ -2,6 +2,7 @@
 // screen.
 import ./change { Change, effect }
 import ./plan { OutOfRange, Plan }
+import ./smoothing
 import ./survey { max_versine }
 import ./survey_file { parse_versine }
 
@@ -79,6 +80,13 @@ pub fn App.enter_versine(edit self) {
   pending = @pending()
   @cancel()
   if pending is some(change) { @make(change) } else { @message = out_of_range }
+}
+
+pub fn App.average(edit self) {
+  @commit(
+    @plan.with_proposed(smoothing.averaged(@plan.proposed)),
+    "Each proposed versine was averaged with its neighbors. The total is the same.",
+  )
 }
 
 pub fn App.reset(edit self) {

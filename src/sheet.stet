@@ -1,6 +1,7 @@
 // A plan's worksheet as columns of numbers, and its verdict in words.
 import unicode
 import ./plan { Plan, Verdict }
+import ./smoothing { roughness }
 import ./survey_file { limit_text }
 import ./worksheet { Row }
 
@@ -65,7 +66,9 @@ fn closure_check(column: Column, end: Int) -> Check {
 }
 
 pub fn outcome(plan: Plan) -> Text {
-  if plan.is_accepted() { "ACCEPTED" } else { "NOT ACCEPTED" }
+  if not plan.is_accepted() { return "NOT ACCEPTED" }
+  is_smoother = roughness(plan.proposed) < roughness(plan.measured())
+  if is_smoother { "ACCEPTED" } else { "ACCEPTED, but no smoother" }
 }
 
 // The whole worksheet as plain text.

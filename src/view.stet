@@ -28,6 +28,7 @@ fn handle_keys(edit app: App) {
 }
 
 fn browsing_keys(edit app: App) {
+  if ui.is_pressed(:char('a'), help: "average") { app.average() }
   if ui.is_pressed(:char(' '), help: "move") { app.pick_up() }
   if ui.is_pressed(:char('.')) { app.repeat_move() }
   if ui.is_pressed(:char('u'), help: "undo") { app.undo() }

@@ -110,3 +110,13 @@ test "no keys change the survey, and undo goes back through every plan" (choices
     expect app.plan == plan
   }
 }
+
+test "averaging proposes smoother versines, which may move a bridge" {
+  screen = screen_after("a")
+  expect screen.contains("\n2 16 10 -6") and screen.contains("✗ bridge")
+}
+
+test "the verdict says if an accepted plan gains nothing" {
+  expect screen_after("").contains("curve ACCEPTED, but no smoother\n")
+  expect screen_after("a", plan_of([0, 12, 0], [0, 12, 0])).contains("curve ACCEPTED\n")
+}

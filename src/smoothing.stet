@@ -1,0 +1,34 @@
+// How rough a run of versines is, and a first proposal for a smoother one.
+import ./survey { Versine }
+
+// Adds up how much the step between neighbors changes. It's 0 on a circle, and on an even
+// transition.
+pub fn roughness(versines: [Versine]) -> Int {
+  var total = 0
+  for at in 2..versines.size {
+    total += (versines[at - 2] - 2 * versines[at - 1] + versines[at]).abs()
+  }
+
+  total
+}
+
+// Each station gives a quarter of its lead to a lower neighbor, rounded to whole millimeters.
+// That's the usual 1-2-1 average, except that rounding can't change the total.
+pub fn averaged(versines: [Versine]) -> List<Versine> {
+  claim result.size == versines.size and result.sum() == versines.sum()
+
+  var smoother = List<Versine>(), received = 0
+  for at, versine in versines {
+    invariant smoother.sum() + received == versines[..at].sum()
+    invariant if at == versines.size { received == 0 }
+
+    given = if at + 1 < versines.size { quarter(versine - versines[at + 1]) } else { 0 }
+    smoother.push(Versine(versine + received - given))
+    received = given
+  }
+
+  smoother
+}
+
+// Halves are rounded toward 0, or a bump of 2 mm would turn into a dip.
+fn quarter(lead: Int) -> Int { (lead + lead.sign()) / 4 }
