@@ -1,0 +1,140 @@
+// Finds an accepted plan that's close to the trainee's proposal.
+//
+// Leaving the track alone is always accepted, so the search starts from the measured versines, and
+// works toward the proposal through accepted plans only. Each round nudges every versine up or down
+// by at most two strides, and picks the best combination by dynamic programming. When that
+// stops helping, the stride is halved. The result is close, but isn't always the closest.
+import ./plan { Plan }
+import ./survey { Versine }
+
+// Shifting one station alone takes nudges of 1, -2 and 1.
+const nudges = [-2, -1, 0, 1, 2]
+
+// The most that one round may change each running sum, in strides. More takes several rounds.
+const first_reach = 4
+const second_reach = 32
+const first_span = 2 * first_reach + 1
+const state_count = (2 * second_reach + 1) * first_span * nudges.size
+
+// What a round's nudges do to one station's row of the worksheet, in strides.
+data State { nudge: Int = 0, first_sum: Int = 0, second_sum: Int = 0 }
+
+fn State.index(self) -> Int {
+  ((@second_sum + second_reach) * first_span + @first_sum + first_reach) * nudges.size
+    + @nudge
+    - nudges[0]
+}
+
+fn State.from_index(index: Int) -> State {
+  State {
+    nudge: nudges[index % nudges.size],
+    first_sum: index / nudges.size % first_span - first_reach,
+    second_sum: index / nudges.size / first_span - second_reach,
+  }
+}
+
+// Returns the state at the next station, or none if that's out of reach.
+fn State.next(self, nudge: Int) -> State? {
+  next = State { nudge, first_sum: @first_sum + nudge, second_sum: @second_sum + @first_sum }
+  if next.first_sum.abs() > first_reach or next.second_sum.abs() > second_reach { return none }
+  next
+}
+
+// Both are sums of squares: of the departures from the proposal and, to break a tie, of the steps
+// between neighbors. Squares spread a correction thinly, so that it doesn't make a new kink.
+data Cost { departure: Int = 0, steps: Int = 0 }
+
+Cost is Ordered
+
+fn Cost.plus(self, departure: Int, step: Int) -> Cost {
+  Cost { departure: @departure + departure * departure, steps: @steps + step * step }
+}
+
+// Versines stay between the lowest and the highest that were measured or proposed, so that the
+// search doesn't close a curve by bending its ends the wrong way.
+data Search { wanted: List<Versine>, lowest: Versine, highest: Versine }
+
+pub fn accepted_plan_near(proposal: Plan) -> Plan {
+  claim result.is_accepted() and result.stations == proposal.stations
+
+  if proposal.is_accepted() { return proposal }
+
+  versines = (proposal.measured() + proposal.proposed).sorted()
+  search = Search {
+    wanted: proposal.proposed,
+    lowest: versines[0],
+    highest: versines[versines.size - 1],
+  }
+
+  var best = proposal.with_proposed(proposal.measured())
+  var stride = (search.highest - search.lowest).ceil_div(2)
+  while stride > 0 {
+    nudged = search.round(best, stride)
+    if search.cost(nudged) < search.cost(best.proposed) {
+      best = best.with_proposed(nudged)
+    } else {
+      stride /= 2
+    }
+  }
+
+  if not best.is_accepted() { panic("the search only visits accepted plans") }
+  best
+}
+
+fn Search.cost(self, versines: [Versine]) -> Cost {
+  var cost = Cost {}
+  for at, versine in versines {
+    cost = cost.plus(versine - @wanted[at], if at == 0 { 0 } else { versine - versines[at - 1] })
+  }
+
+  cost
+}
+
+// Returns the cheapest accepted versines that one round can reach from an accepted plan.
+fn Search.round(self, plan: Plan, stride: Int) -> List<Versine> {
+  var costs = List<Cost?>.filled(state_count, none)
+  costs[State {}.index()] = Cost {}
+
+  // For each station and state, this has the state before it on the cheapest way there.
+  var origins = List<List<u16>>()
+  for at, row in plan.rows() {
+    var next_costs = List<Cost?>.filled(state_count, none)
+    var origin = List.filled(state_count, u16(0))
+    for index, reached in costs {
+      cost = reached else continue
+      state = State.from_index(index)
+      for nudge in nudges {
+        next = state.next(nudge) else continue
+        versine = plan.proposed[at] + stride * nudge
+        shift = row.shift + 2 * stride * next.second_sum
+        if not (@lowest <= versine <= @highest and plan.stations[at].limit.allows(shift)) {
+          continue
+        }
+
+        previous = if at == 0 { versine } else { plan.proposed[at - 1] + stride * state.nudge }
+        next_cost = cost.plus(versine - @wanted[at], versine - previous)
+        if next_costs[next.index()] is some(known) and known <= next_cost { continue }
+        next_costs[next.index()] = next_cost
+        origin[next.index()] = u16(index)
+      }
+    }
+
+    costs = next_costs
+    origins.push(origin)
+  }
+
+  var versines = copy plan.proposed, state = cheapest_closed(costs)
+  for at, origin in reverse origins {
+    versines[at] = Versine(versines[at] + stride * state.nudge)
+    state = State.from_index(origin[state.index()])
+  }
+
+  versines
+}
+
+// Of the last station's states, only those with both sums unchanged keep the plan closed.
+fn cheapest_closed(costs: [Cost?]) -> State {
+  closed = nudges.filter_map(nudge => costs[State { nudge }.index()].map(cost => (cost, nudge)))
+  (_, nudge) = closed.min() else panic("nudging nothing keeps the plan closed")
+  State { nudge }
+}

@@ -1,0 +1,56 @@
+import ./samples { Samples, plan_from, plan_of }
+
+test "an accepted plan is left as it is" {
+  expect accepted_plan_near(plan_of([0, 12, 0], [3, 6, 3])).proposed == [3, 6, 3]
+}
+
+test "a kink is eased as far as its limit allows" {
+  expect accepted_plan_near(plan_of([0, 12, 0], [4, 4, 4], [(1, :room(5, 0))])).proposed
+    == [2, 8, 2]
+  expect accepted_plan_near(plan_of([0, 12, 0], [4, 4, 4], [(1, :bridge)])).proposed == [0, 12, 0]
+}
+
+test "a proposal with large shifts is kept, apart from the slip in it" {
+  var measured = List.filled(40, Versine(50)), proposed = List.filled(40, Versine(50))
+  (measured[0], measured[19], measured[20], measured[39]) = (20, 80, 80, 20)
+  proposed[7] = 51
+  expect accepted_plan_near(plan_of(measured, proposed)).proposed.all(versine => versine == 50)
+}
+
+test "the largest versines can be closed" {
+  plan = plan_of([-9999, 9999, -9999, 9999, 0], [9999, -9999, 9999, -9999, 9999])
+  expect accepted_plan_near(plan).is_accepted()
+}
+
+test "any proposal can be closed, with no new extreme" (samples: Samples) {
+  plan = plan_from(samples)
+  closed = accepted_plan_near(plan)
+  known = plan.measured() + plan.proposed
+  expect closed.is_accepted()
+  expect closed.proposed.all(new => known.any(was => was <= new) and known.any(was => was >= new))
+}
+
+test "on a short curve, trying every shift finds nothing closer" {
+  wanted: List<Versine> = [each(0, 3), each(2, 5, 8), each(4, 7), each(3, 6), each(0, 2)]
+  plan = plan_of([0, 9, 1, 10, 0], wanted, [(2, :room(4, 2))])
+  var least = Int.max_value()
+
+  // These are half the shifts of the three inner stations.
+  for a in 0..=10 {
+    for b in -1..=2 {
+      for c in 0..=10 {
+        versines = [a, 9 - 2 * a + b, 1 + a - 2 * b + c, 10 + b - 2 * c, c]
+        if versines.all(versine => 0 <= versine <= 10) {
+          least = min(least, squared_gap(versines, wanted))
+        }
+      }
+    }
+  }
+
+  found = accepted_plan_near(plan).proposed.map(versine => Int(versine))
+  expect squared_gap(found, wanted) == least
+}
+
+fn squared_gap(versines: [Int], wanted: [Versine]) -> Int {
+  List.filled_by(wanted.size, at => (versines[at] - wanted[at]).pow(2)).sum()
+}
