@@ -1,8 +1,10 @@
 // The trainee's session, and what she can do in it. This module knows nothing about keys or the
 // screen.
 import ./change { Change, effect }
+import ./closing
 import ./plan { OutOfRange, Plan }
 import ./smoothing
+import ./suggestion
 import ./survey { max_versine }
 import ./survey_file { parse_versine }
 
@@ -12,6 +14,7 @@ pub type Mode =
   | browsing
   | carrying(from: Size)  // The millimeter stays in the plan until it's put down.
   | typing(at: Size, typed: Text)
+  | suggesting(goal: Plan)
 
 pub type App {
   pub readonly plan: Plan,
@@ -43,6 +46,7 @@ pub fn App.pending(self) -> Change? {
   match @mode {
     :carrying(from) if from != @selected => :move(from, @selected)
     :typing(at, typed) => :propose(at, try parse_versine(typed))
+    :suggesting(goal) => suggestion.next_change(@plan.proposed, goal.proposed)
     else => none
   }
 }
@@ -80,6 +84,28 @@ pub fn App.enter_versine(edit self) {
   pending = @pending()
   @cancel()
   if pending is some(change) { @make(change) } else { @message = out_of_range }
+}
+
+pub fn App.suggest(edit self) {
+  @mode = :suggesting(closing.accepted_plan_near(@plan))
+  @show_suggestion()
+}
+
+// The goal is kept, since a new search after each change might pick another, and go round in
+// circles.
+pub fn App.follow(edit self) {
+  if @pending() is some(change) { @make(change) }
+  @show_suggestion()
+}
+
+fn App.show_suggestion(edit self) {
+  if @plan.is_accepted() {
+    @mode = :browsing
+    @message =
+      "The curve rejoins the old track and clears its fixed points. Press a to smooth it more."
+  } else if @pending() is some(change) {
+    @selected = change.first_station()
+  }
 }
 
 pub fn App.average(edit self) {

@@ -18,6 +18,13 @@ pub fn Change.applied_to(self, take plan: Plan) -> Plan {
   plan
 }
 
+pub fn Change.first_station(self) -> Size {
+  match self {
+    :move(from, to) => min(from, to)
+    :propose(at, _) => at
+  }
+}
+
 // `plan` is as it stands before the change.
 pub fn Change.describe(self, plan: Plan) -> Text {
   match self {

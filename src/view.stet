@@ -5,6 +5,7 @@ import ./plan { Plan }
 import ./sheet { Sheet, checks, outcome }
 import ./sheet_view
 import ./styles
+import ./suggestion
 
 // This runs several times for each key, so the plan may only change inside a key's handler.
 pub fn show(edit app: App) {
@@ -21,6 +22,7 @@ fn handle_keys(edit app: App) {
     :browsing => browsing_keys(edit app)
     :carrying(_) => if ui.is_pressed(:char(' '), help: "put it down") { app.put_down() }
     :typing(_, _) => typing_keys(edit app)
+    :suggesting(_) => if ui.is_pressed(:enter, help: "follow it") { app.follow() }
   }
 
   if app.mode is not :browsing and ui.is_pressed(:escape, help: "back") { app.cancel() }
@@ -31,6 +33,7 @@ fn browsing_keys(edit app: App) {
   if ui.is_pressed(:char('a'), help: "average") { app.average() }
   if ui.is_pressed(:char(' '), help: "move") { app.pick_up() }
   if ui.is_pressed(:char('.')) { app.repeat_move() }
+  if ui.is_pressed(:char('s'), help: "suggest") { app.suggest() }
   if ui.is_pressed(:char('u'), help: "undo") { app.undo() }
   if ui.is_pressed(:char('r')) { app.reset() }
   number_keys(edit app)
@@ -53,6 +56,10 @@ fn commentary(app: App) -> Text {
   match app.mode {
     :browsing => app.message
     :typing(at, typed) => "Station {app.plan.stations[at].name}: {typed}_  {next else ""}"
+    :suggesting(goal) => {
+      left = suggestion.changes_left(app.plan.proposed, goal.proposed)
+      "{left.with_noun("suggestion", "suggestions")} to go. {next else ""}"
+    }
     :carrying(from) => {
       if next is some(description) { return description }
       "Carrying 1 mm from station {app.plan.stations[from].name}. Use ↑ and ↓ to choose where it goes."

@@ -120,3 +120,14 @@ test "the verdict says if an accepted plan gains nothing" {
   expect screen_after("").contains("curve ACCEPTED, but no smoother\n")
   expect screen_after("a", plan_of([0, 12, 0], [0, 12, 0])).contains("curve ACCEPTED\n")
 }
+
+test "a suggestion is shown before it's followed" {
+  expect screen_after("1\rs").contains("1 suggestion to go. Next: 0 mm in place of 1 at station 0")
+  expect screen_after("1\rs{escape}").contains("\nTotal 32 33 1")
+  expect screen_after("1\rs\r").contains("\nTotal 32 32 0")
+}
+
+test "following the suggestions frees the bridge, and keeps the curve smoother" {
+  screen = screen_after("as" + "\r".repeat(10))
+  expect screen.contains("curve ACCEPTED\n") and screen.contains("rejoins the old track")
+}
