@@ -7,6 +7,7 @@ import ./smoothing
 import ./suggestion
 import ./survey { max_versine }
 import ./survey_file { parse_versine }
+import ./walkthrough { Stage, Step }
 
 const out_of_range = "A versine has to be a whole number from -{max_versine} to {max_versine}."
 
@@ -15,6 +16,7 @@ pub type Mode =
   | carrying(from: Size)  // The millimeter stays in the plan until it's put down.
   | typing(at: Size, typed: Text)
   | suggesting(goal: Plan)
+  | walking(Stage)
 
 pub type App {
   pub readonly plan: Plan,
@@ -106,6 +108,24 @@ fn App.show_suggestion(edit self) {
   } else if @pending() is some(change) {
     @selected = change.first_station()
   }
+}
+
+// The cell that the walkthrough has reached, if it's running.
+pub fn App.step(self) -> Step? {
+  if @mode is :walking(stage) { Step { stage, at: @selected } } else { none }
+}
+
+pub fn App.start_stage(edit self, stage: Stage) { @go_to(Step { stage, at: 0 }) }
+
+pub fn App.next_step(edit self) {
+  if @step()?.next(@plan.size()) is some(next) { return @go_to(next) }
+  @mode = :browsing
+  @message = "That's the whole worksheet. It's worked out again after each change that you make."
+}
+
+fn App.go_to(edit self, step: Step) {
+  @mode = :walking(step.stage)
+  @selected = step.at
 }
 
 pub fn App.average(edit self) {

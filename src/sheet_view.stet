@@ -6,6 +6,7 @@ import ./app { App }
 import ./sheet { Column, Sheet }
 import ./styles
 import ./survey_file { limit_text }
+import ./walkthrough { Role, Step }
 
 // A longer name is cut short, so that it can't push the numbers off the screen.
 const max_name_width = 12
@@ -23,7 +24,7 @@ pub fn show(app: App, sheet: Sheet) -> Size {
     "stations",
     app.plan.size(),
     app.selected,
-    at => station_line(sheet, widths, at, effect[at]),
+    at => station_line(sheet, widths, at, effect[at], app.step()),
   )
   totals(sheet, widths)
   selected
@@ -69,21 +70,31 @@ fn header(widths: Widths, effect_title: Str) {
   })
 }
 
-fn station_line(sheet: Sheet, widths: Widths, at: Size, moved: Int) {
+fn station_line(sheet: Sheet, widths: Widths, at: Size, moved: Int, step: Step?) {
   station = sheet.plan.stations[at]
-  is_over = sheet.is_over_limit(at)
+  has_shift = role(step, :shift, at) is not :blank
+  is_over = has_shift and sheet.is_over_limit(at)
   ui.row(gap: 1, () => {
     cell(station.name, widths.name)
     for column in Column.all {
-      style = if column is :shift and is_over { styles.bad } else { styles.plain }
-      cell("{sheet.cell(column, at)}", widths.numbers[Int(column)], style)
+      (number, width) = ("{sheet.cell(column, at)}", widths.numbers[Int(column)])
+      match role(step, column, at) {
+        :blank => cell("·", width, styles.muted)
+        :answer => cell(number, width, styles.accent)
+        :operand => cell(number, width, styles.operand)
+        :written if column is :shift and is_over => cell(number, width, styles.bad)
+        :written => cell(number, width)
+      }
     }
 
-    cell(effect_text(moved), widths.effect, styles.accent)
+    cell(if has_shift { effect_text(moved) } else { "" }, widths.effect, styles.accent)
     (flag, style) = if is_over { ("✗", styles.bad) } else { (" ", styles.muted) }
     ui.label("{flag} {limit_text(station.limit)}", style: style, width: :fixed(widths.limit + 2))
   })
 }
+
+// Outside the walkthrough, every cell is filled in.
+fn role(step: Step?, column: Column, at: Size) -> Role { step?.role(column, at) else :written }
 
 fn effect_text(moved: Int) -> Text {
   if moved == 0 { "" } else if moved > 0 { "+{moved}" } else { "{moved}" }

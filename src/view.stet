@@ -6,6 +6,7 @@ import ./sheet { Sheet, checks, outcome }
 import ./sheet_view
 import ./styles
 import ./suggestion
+import ./walkthrough { Stage, Step }
 
 // This runs several times for each key, so the plan may only change inside a key's handler.
 pub fn show(edit app: App) {
@@ -23,6 +24,7 @@ fn handle_keys(edit app: App) {
     :carrying(_) => if ui.is_pressed(:char(' '), help: "put it down") { app.put_down() }
     :typing(_, _) => typing_keys(edit app)
     :suggesting(_) => if ui.is_pressed(:enter, help: "follow it") { app.follow() }
+    :walking(stage) => walking_keys(edit app, stage)
   }
 
   if app.mode is not :browsing and ui.is_pressed(:escape, help: "back") { app.cancel() }
@@ -31,12 +33,24 @@ fn handle_keys(edit app: App) {
 
 fn browsing_keys(edit app: App) {
   if ui.is_pressed(:char('a'), help: "average") { app.average() }
+  if ui.is_pressed(:char('w'), help: "walk through") { app.start_stage(:subtract) }
   if ui.is_pressed(:char(' '), help: "move") { app.pick_up() }
   if ui.is_pressed(:char('.')) { app.repeat_move() }
   if ui.is_pressed(:char('s'), help: "suggest") { app.suggest() }
   if ui.is_pressed(:char('u'), help: "undo") { app.undo() }
   if ui.is_pressed(:char('r')) { app.reset() }
   number_keys(edit app)
+}
+
+fn walking_keys(edit app: App, stage: Stage) {
+  if ui.is_pressed(:char(' '), help: "next cell") { app.next_step() }
+  if stage.next() is some(next) and ui.is_pressed(:right, help: "next step") {
+    app.start_stage(next)
+  }
+
+  if stage.previous() is some(previous) and ui.is_pressed(:left, help: "step before") {
+    app.start_stage(previous)
+  }
 }
 
 fn typing_keys(edit app: App) {
@@ -56,6 +70,7 @@ fn commentary(app: App) -> Text {
   match app.mode {
     :browsing => app.message
     :typing(at, typed) => "Station {app.plan.stations[at].name}: {typed}_  {next else ""}"
+    :walking(stage) => Step { stage, at: app.selected }.explain(Sheet(app.plan))
     :suggesting(goal) => {
       left = suggestion.changes_left(app.plan.proposed, goal.proposed)
       "{left.with_noun("suggestion", "suggestions")} to go. {next else ""}"

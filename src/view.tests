@@ -6,6 +6,8 @@ import ./survey
 const escape = "\x1b"
 const up = "\x1b[A"
 const down = "\x1b[B"
+const right = "\x1b[C"
+const left = "\x1b[D"
 const end = "\x1b[F"
 
 // A kink at station 2, and a bridge at station 4.
@@ -130,4 +132,17 @@ test "a suggestion is shown before it's followed" {
 test "following the suggestions frees the bridge, and keeps the curve smoother" {
   screen = screen_after("as" + "\r".repeat(10))
   expect screen.contains("curve ACCEPTED\n") and screen.contains("rejoins the old track")
+}
+
+test "the walkthrough hides the cells that it hasn't reached" {
+  screen = screen_after("aw{right} ")
+  expect screen.contains("\n1 4 6 2 3 · ·") and screen.contains("\n2 16 10 -6 · · ·")
+  expect screen.contains("Step 2 of 4") and screen.contains("\nStation 1: 1 + 2 = 3\n")
+  expect not screen.contains("✗ bridge")
+  expect screen_after("aw{right}{left}") == screen_after("aw")
+}
+
+test "the walkthrough ends after the last shift" {
+  expect screen_after("aw" + " ".repeat(23)).contains("Station 5: 2 ×")
+  expect screen_after("aw" + " ".repeat(24)).contains("That's the whole worksheet.")
 }
