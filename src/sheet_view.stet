@@ -3,6 +3,7 @@ import unicode
 import extra/term_ui as ui
 import extra/tui { Style }
 import ./app { App }
+import ./charts
 import ./sheet { Column, Sheet }
 import ./styles
 import ./survey_file { limit_text }
@@ -11,8 +12,8 @@ import ./walkthrough { Role, Step }
 // A longer name is cut short, so that it can't push the numbers off the screen.
 const max_name_width = 12
 
-// A column grows to fit its numbers.
-data Widths { name: Size, numbers: List<Size>, limit: Size, effect: Size }
+// A column grows to fit its numbers, and the bars are scaled to the largest shift.
+data Widths { name: Size, numbers: List<Size>, limit: Size, effect: Size, largest_shift: Int }
 
 // Returns the station that's selected now.
 pub fn show(app: App, sheet: Sheet) -> Size {
@@ -47,7 +48,8 @@ fn measure(sheet: Sheet, effect: [Int]) -> Widths {
 
   // An effect always has a sign, so it's as wide as a negative number.
   effect_width = number_width("Moved", effect.map(moved => -moved.abs()))
-  Widths { name: min(name, max_name_width), numbers, limit, effect: effect_width }
+  largest_shift = sheet.column(:shift).map(shift => shift.abs()).max() else 0
+  Widths { name: min(name, max_name_width), numbers, limit, effect: effect_width, largest_shift }
 }
 
 fn number_width(title: Str, values: [Int]) -> Size {
@@ -67,6 +69,7 @@ fn header(widths: Widths, effect_title: Str) {
 
     cell(effect_title, widths.effect, styles.heading)
     ui.label("  Limit", style: styles.heading, width: :fixed(widths.limit + 2))
+    ui.label("← out   in → ", style: styles.heading, align: :center, width: :fill)
   })
 }
 
@@ -87,18 +90,25 @@ fn station_line(sheet: Sheet, widths: Widths, at: Size, moved: Int, step: Step?)
       }
     }
 
-    cell(if has_shift { effect_text(moved) } else { "" }, widths.effect, styles.accent)
-    (flag, style) = if is_over { ("✗", styles.bad) } else { (" ", styles.muted) }
+    if has_shift and moved != 0 {
+      cell(if moved > 0 { "+{moved}" } else { "{moved}" }, widths.effect, styles.accent)
+    } else {
+      cell("", widths.effect)
+    }
+
+    (flag, style) = if is_over { ("✗", styles.bad) } else { (" ", styles.plain) }
     ui.label("{flag} {limit_text(station.limit)}", style: style, width: :fixed(widths.limit + 2))
+    if has_shift {
+      ui.canvas(height: :fixed(1), (edit frame) => {
+        color = if is_over { styles.bad } else { styles.good }
+        charts.draw_shift(edit frame, sheet.cell(:shift, at), widths.largest_shift, color)
+      })
+    }
   })
 }
 
 // Outside the walkthrough, every cell is filled in.
 fn role(step: Step?, column: Column, at: Size) -> Role { step?.role(column, at) else :written }
-
-fn effect_text(moved: Int) -> Text {
-  if moved == 0 { "" } else if moved > 0 { "+{moved}" } else { "{moved}" }
-}
 
 fn totals(sheet: Sheet, widths: Widths) {
   ui.row(gap: 1, () => {

@@ -1,6 +1,7 @@
 // What the screen shows, and what each key does.
 import extra/term_ui as ui
 import ./app { App }
+import ./charts
 import ./plan { Plan }
 import ./sheet { Sheet, checks, outcome }
 import ./sheet_view
@@ -8,10 +9,17 @@ import ./styles
 import ./suggestion
 import ./walkthrough { Stage, Step }
 
+// With less room than this, the worksheet gets it all.
+const min_rows_for_diagrams = 14
+
 // This runs several times for each key, so the plan may only change inside a key's handler.
 pub fn show(edit app: App) {
   title_line(app.plan)
-  app.select(sheet_view.show(app, Sheet(app.plan)))
+  ui.with_size((_, rows) => {
+    if rows >= min_rows_for_diagrams { charts.versine_diagrams(app.plan, app.selected, rows / 4) }
+    app.select(sheet_view.show(app, Sheet(app.plan)))
+  })
+
   check_line(app.plan)
   ui.column(height: :fixed(2), () => ui.text(commentary(app)))
   handle_keys(edit app)

@@ -146,3 +146,8 @@ test "the walkthrough ends after the last shift" {
   expect screen_after("aw" + " ".repeat(23)).contains("Station 5: 2 ×")
   expect screen_after("aw" + " ".repeat(24)).contains("That's the whole worksheet.")
 }
+
+test "the diagrams say how much smoother the proposal is" {
+  expect screen_after("a")
+    .contains("Measured versines, roughness 60 Proposed versines, roughness 8")
+}
