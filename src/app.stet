@@ -9,6 +9,7 @@ import ./survey { max_versine }
 import ./survey_file { parse_versine }
 import ./walkthrough { Stage, Step }
 
+const welcome = "Propose smoother versines: type over them, or press a to average them. Then move millimeters between stations until all three checks pass."
 const out_of_range = "A versine has to be a whole number from -{max_versine} to {max_versine}."
 
 pub type Mode =
@@ -17,13 +18,14 @@ pub type Mode =
   | typing(at: Size, typed: Text)
   | suggesting(goal: Plan)
   | walking(Stage)
+  | reading_help
 
 pub type App {
   pub readonly plan: Plan,
   pub readonly selected: Size = 0,
   pub readonly mode: Mode = :browsing,
   // What the last action did, or why it did nothing.
-  pub readonly message: Text = "",
+  pub readonly message: Text = welcome,
   // How far the last change moved each station.
   pub readonly last_effect: List<Int>,
   last_move: Change? = none,
@@ -38,10 +40,7 @@ pub fn App.select(edit self, at: Size) {
   @selected = at
 }
 
-pub fn App.cancel(edit self) {
-  @mode = :browsing
-  @message = ""
-}
+pub fn App.cancel(edit self) { @mode = :browsing }
 
 // The change that's about to be made, if there is one.
 pub fn App.pending(self) -> Change? {
@@ -58,6 +57,8 @@ pub fn App.preview(self) -> List<Int>? {
   after = (try @pending()).applied_to(@plan) catch OutOfRange(_) { return none }
   effect(@plan, after)
 }
+
+pub fn App.open_help(edit self) { @mode = :reading_help }
 
 pub fn App.pick_up(edit self) { @mode = :carrying(@selected) }
 

@@ -2,6 +2,7 @@
 import extra/term_ui as ui
 import ./app { App }
 import ./charts
+import ./help
 import ./plan { Plan }
 import ./sheet { Sheet, checks, outcome }
 import ./sheet_view
@@ -33,10 +34,22 @@ fn handle_keys(edit app: App) {
     :typing(_, _) => typing_keys(edit app)
     :suggesting(_) => if ui.is_pressed(:enter, help: "follow it") { app.follow() }
     :walking(stage) => walking_keys(edit app, stage)
+    :reading_help => help_dialog(edit app)
   }
 
+  leaving_keys(edit app)
+}
+
+fn leaving_keys(edit app: App) {
   if app.mode is not :browsing and ui.is_pressed(:escape, help: "back") { app.cancel() }
   if ui.is_pressed(:char('q'), help: "quit") { ui.quit() }
+}
+
+fn help_dialog(edit app: App) {
+  ui.dialog("help", "Help", width: :fixed(78), () => {
+    help.show()
+    leaving_keys(edit app)  // A dialog takes every key.
+  })
 }
 
 fn browsing_keys(edit app: App) {
@@ -47,6 +60,7 @@ fn browsing_keys(edit app: App) {
   if ui.is_pressed(:char('s'), help: "suggest") { app.suggest() }
   if ui.is_pressed(:char('u'), help: "undo") { app.undo() }
   if ui.is_pressed(:char('r')) { app.reset() }
+  if ui.is_pressed(:char('?'), help: "help") { app.open_help() }
   number_keys(edit app)
 }
 
@@ -76,7 +90,7 @@ fn number_keys(edit app: App) {
 fn commentary(app: App) -> Text {
   next = app.pending().map(change => "Next: {change.describe(app.plan)}")
   match app.mode {
-    :browsing => app.message
+    :browsing | :reading_help => app.message
     :typing(at, typed) => "Station {app.plan.stations[at].name}: {typed}_  {next else ""}"
     :walking(stage) => Step { stage, at: app.selected }.explain(Sheet(app.plan))
     :suggesting(goal) => {

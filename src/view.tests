@@ -151,3 +151,9 @@ test "the diagrams say how much smoother the proposal is" {
   expect screen_after("a")
     .contains("Measured versines, roughness 60 Proposed versines, roughness 8")
 }
+
+test "the help fits on a standard screen, and Escape closes it" {
+  screen = screen_after("?")
+  expect screen.contains("Meas Prop The measured") and screen.contains("q Quit, and print")
+  expect screen_after("?a{escape}") == screen_after("")
+}
