@@ -44,3 +44,8 @@ test "no text makes the reader panic" (rows: Text) {
   _ = refusal(rows)
   _ = refusal("versine,limit\n{rows}")
 }
+
+test "one station too many is refused" {
+  expect refusal("versine\n" + "0\n".repeat(max_stations + 1))
+    == "1000002: there are more than 1,000,000 stations"
+}

@@ -1,5 +1,6 @@
 // What the screen shows, and what each key does.
 import extra/term_ui as ui
+import extra/tui { Run }
 import ./app { App }
 import ./charts
 import ./help
@@ -111,11 +112,12 @@ fn title_line(plan: Plan) {
   })
 }
 
+// This is one line of text, and not a row of labels, so that the sums are the last to be cut short.
 fn check_line(plan: Plan) {
-  ui.row(
-    gap: 3,
-    () => for check in checks(plan.verdict()) {
-      ui.label(check.text, style: if check.is_met { styles.good } else { styles.bad })
-    },
-  )
+  runs = checks(plan.verdict()).map(check => Run {
+    text: "{check.text}  ",
+    style: if check.is_met { styles.good } else { styles.bad },
+  })
+
+  ui.styled_text(runs, wraps: false)
 }

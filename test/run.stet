@@ -1,19 +1,24 @@
 // Types into the built program, PROGRAM, on a terminal of its own, and checks what it draws.
 import exec
+import io
 import net
 import settings
 import tasks
 import extra/tui
 
+const patience = 60s
+
 // Plays the program's output on `screen`, which is a terminal emulator, until that shows `text`.
 fn wait_for(terminal: net.Conn, edit screen: tui.Pane, text: Str) {
   while not screen.frame(0).text().contains(text) {
-    output = tasks.limit_waits(10s, () => terminal.next()) catch _ { none }
+    output = tasks.limit_waits(patience, () => terminal.next()) catch _ { none }
     _ = screen.push(output else panic("it didn't show {text}, but {screen.frame(0).text()}"))
   }
 }
 
-fn main() {
+// Runs the program on a survey. Each exchange is some keys, and a text that they bring up.
+fn play(survey: Str, exchanges: [(Str, Str)]) {
+  io.save("survey.csv", survey)
   program = settings.program("PROGRAM") else panic("PROGRAM isn't set")
   options = exec.Start {
     input: :terminal,
@@ -23,13 +28,38 @@ fn main() {
     input_permit: exec.any_input(),
   }
 
-  :started(child) = exec.start(program, options) else panic("it didn't start")
+  :started(child) = exec.start("{program} survey.csv", options) else panic("it didn't start")
   terminal = Exec.stream(child, :input) else panic("it has no terminal")
   var screen = tui.Pane.new(80, 24, 0)
-  wait_for(terminal, edit screen, "bridge")
+  wait_for(terminal, edit screen, "Station")
+  for (keys, text) in exchanges {
+    terminal.add(keys.bytes)
+    wait_for(terminal, edit screen, text)
+  }
+
   terminal.add("q".bytes)
 
   // Read to the end, since it can't end while the terminal's buffer is full.
-  while tasks.limit_waits(10s, () => terminal.next()) is not none {}
+  while tasks.limit_waits(patience, () => terminal.next()) is not none {}
   if not exec.wait_for_end(child) is :exited(0) { panic("it didn't end cleanly") }
+}
+
+fn main() {
+  play("versine,limit\n0,\n4,\n16,\n4,\n8,bridge\n0,\n", [
+    ("a", "NOT ACCEPTED"),
+    ("s", "to go"),
+    ("\r\r\r\r\r", "rejoins the old track"),
+  ])
+
+  // A long curve, with a bridge at every 50th station.
+  play("versine,limit\n" + ("44,50\n57,50\n".repeat(24) + "61,bridge\n48,50\n").repeat(20), [
+    ("a", "NOT ACCEPTED"),
+    ("s", "to go"),
+  ])
+
+  // The largest sums that a survey can have.
+  play("versine,proposed\n" + "-9999,9999\n".repeat(1_000_000), [
+    ("", "Sum 2 ends at 9998990001000000"),
+    ("r", "Sum 2 closes at 0"),
+  ])
 }
