@@ -17,3 +17,17 @@
    proposed, and leaves the old track at both ends where it is.
 5. If I keep following the suggested moves, I end up with an accepted plan.
 6. Nothing that I do changes my measurements, and I can undo any change to my proposal.
+
+## Other rules
+- A versine is from -9999 to 9999 mm, and a survey has 1 to 1,000,000 stations, so that the sums
+  can't overflow.
+- A survey with an unknown column is refused, since it may be a misspelled `limit`.
+- A station's second sum adds up the first sums before it. Both sums must be 0 at the last station.
+- Shifts are always even, so a limit of 5 mm allows 4.
+- Roughness adds up how much the step between neighboring versines changes. A plan is smoother if
+  its roughness is less than the survey's.
+- Suggestions only repair a proposal. They don't smooth a plan that's already accepted.
+- If the proposed total is wrong, the first suggestions add or remove single millimeters.
+- Suggestions keep each versine between the lowest and the highest that's measured or proposed.
+- The exit code is 0 after `q`, whether or not the plan is accepted. It's 1 for a bad survey or no
+  terminal, 2 for a bad command line, and 130 after Ctrl-C.
