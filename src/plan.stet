@@ -62,14 +62,27 @@ pub fn Plan.differences(self) -> List<Difference> {
 
 pub fn Plan.rows(self) -> List<Row> { worksheet.work_out(@differences()) }
 
+pub spec fn Plan.shift_by_hand(self, at: Int) -> Int { 2 * second_sum_at(@differences(), at) }
+
+pub spec fn Plan.shifts_too_far(self, at: Int) -> Bool {
+  0 <= at < @size() and not @stations[at].limit.allows(@shift_by_hand(at))
+}
+
 // How a plan stands: where its two running sums end, and how many stations shift too far.
 pub data Verdict { first_sum: Int, second_sum: Int, over_limit: Size }
 
 pub fn Plan.verdict(self) -> Verdict {
+  claim result.first_sum == first_sum_at(@differences(), @size() - 1)
+  claim result.second_sum == second_sum_at(@differences(), @size() - 1)
+  claim result.over_limit == range_list(0, @size()).count(at => @shifts_too_far(at))
+  claim (result.over_limit == 0)
+    == every at, station in @stations { station.limit.allows(@shift_by_hand(at)) }
+
   rows = @rows()
   end = rows[rows.size - 1]
   var over_limit: Size = 0
   for at, row in rows {
+    invariant over_limit == range_list(0, at).count(done => @shifts_too_far(done))
     invariant (over_limit == 0)
       == every done in 0..at { @stations[done].limit.allows(rows[done].shift) }
 

@@ -10,6 +10,10 @@ test "a move that's refused loses no millimeter" {
   var plan = plan_of([5, 9999], [5, 9999])
   expect plan.move_millimeter(0, 1) fails OutOfRange {}
   expect plan.proposed == [5, 9999]
+
+  plan = plan_of([-9999, 5], [-9999, 5])
+  expect plan.move_millimeter(0, 1) fails OutOfRange {}
+  expect plan.proposed == [-9999, 5]
 }
 
 test "track that ends parallel to the old line, but beside it, is refused" {
@@ -39,4 +43,11 @@ test "a plan that closes is accepted only within its limits" {
 
 test "the track may move on both sides of a bridge" {
   expect plan_of([5, 5, 5, 5, 5], [7, 1, 6, 7, 4], [(2, :bridge)]).is_accepted()
+}
+
+test "every station that's over its limit is counted" {
+  // The shifts are 0, 2, 4 and so on, and only the first of these bridges stays put.
+  bridges = List.filled_by(9, at => (Size(at), survey.Limit.bridge))
+  plan = plan_of([0, 0, 0, 0, 0, 0, 0, 0, 0, 0], [1, 0, 0, 0, 0, 0, 0, 0, 0, 0], bridges)
+  expect plan.verdict() == Verdict { first_sum: 1, second_sum: 9, over_limit: 8 }
 }

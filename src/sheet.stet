@@ -3,7 +3,7 @@ import unicode
 import ./plan { Plan, Verdict }
 import ./smoothing { roughness }
 import ./survey_file { limit_text }
-import ./worksheet { Row }
+import ./worksheet { Row, first_sum_at, second_sum_at }
 
 pub table Column | title: Str {
   measured       | "Meas"
@@ -15,10 +15,24 @@ pub table Column | title: Str {
 }
 
 pub type Sheet { pub readonly plan: Plan, rows: List<Row> }
+  claim @rows == @plan.rows()
 
-pub fn Sheet.new(plan: Plan) -> Sheet { Sheet { plan, rows: plan.rows() } }
+pub fn Sheet.new(plan: Plan) -> Sheet {
+  claim result.plan == plan
+
+  Sheet { plan, rows: plan.rows() }
+}
 
 pub fn Sheet.cell(self, column: Column, at: Size) -> Int {
+  claim result == match column {
+    :measured => @plan.stations[at].measured
+    :proposed => @plan.proposed[at]
+    :difference => @plan.proposed[at] - @plan.stations[at].measured
+    :first_sum => first_sum_at(@plan.differences(), at)
+    :second_sum => second_sum_at(@plan.differences(), at)
+    :shift => @plan.shift_by_hand(at)
+  }
+
   match column {
     :measured => @plan.stations[at].measured
     :proposed => @plan.proposed[at]
@@ -34,6 +48,8 @@ pub fn Sheet.column(self, column: Column) -> List<Int> {
 }
 
 pub fn Sheet.is_over_limit(self, at: Size) -> Bool {
+  claim result == @plan.shifts_too_far(at)
+
   not @plan.stations[at].limit.allows(@rows[at].shift)
 }
 
@@ -41,6 +57,9 @@ pub fn Sheet.is_over_limit(self, at: Size) -> Bool {
 pub data Check { is_met: Bool, text: Text }
 
 pub fn checks(verdict: Verdict) -> List<Check> {
+  claim result.map(check => check.is_met)
+    == [verdict.first_sum == 0, verdict.second_sum == 0, verdict.over_limit == 0]
+
   limits = if verdict.over_limit == 0 {
     Check { is_met: true, text: "✓ Every shift is within its limit" }
   } else {
