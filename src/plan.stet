@@ -16,7 +16,11 @@ pub fn Plan.new(take stations: List<Station>, take proposed: List<Versine>) -> P
 
 pub fn Plan.size(self) -> Size { @stations.size }
 
-pub fn Plan.measured(self) -> List<Versine> { @stations.map(station => station.measured) }
+pub fn Plan.measured(self) -> List<Versine> {
+  claim result.size == @size() and every at, station in @stations { result[at] == station.measured }
+
+  @stations.map(station => station.measured)
+}
 
 pub fn Plan.with_proposed(self, take proposed: List<Versine>) -> Plan {
   require proposed.size == @size()

@@ -85,6 +85,14 @@ fn closure_check(column: Column, end: Int) -> Check {
 }
 
 pub fn outcome(plan: Plan) -> Text {
+  claim (result == "NOT ACCEPTED") == not plan.is_accepted()
+  claim (result == "ACCEPTED")
+    == (plan.is_accepted() and roughness(plan.proposed) < roughness(plan.measured()))
+  claim result is "NOT ACCEPTED" | "ACCEPTED" | "ACCEPTED, but no smoother"
+
+  // Leaving the track alone is never praised.
+  claim if plan.proposed == plan.measured() { result != "ACCEPTED" }
+
   if not plan.is_accepted() { return "NOT ACCEPTED" }
   is_smoother = roughness(plan.proposed) < roughness(plan.measured())
   if is_smoother { "ACCEPTED" } else { "ACCEPTED, but no smoother" }

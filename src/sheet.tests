@@ -20,3 +20,12 @@ test "the report counts the stations that it marks as over their limits" {
   report = Sheet(plan_of([0, 0, 0, 0], [1, 0, 0, 0], limits)).report()
   expect report.count("(over)") == 2 and report.contains("\n✗ Over the limit at 2 stations\n")
 }
+
+test "only a plan that's smoother than the survey is plainly accepted" {
+  expect outcome(plan_of([0, 12, 0], [1, 10, 1])) == "ACCEPTED"
+  expect outcome(plan_of([0, 12, 0], [-1, 14, -1])) == "ACCEPTED, but no smoother"
+
+  // The bump has become a dip that's just as rough.
+  expect outcome(plan_of([0, 12, 0], [8, -4, 8])) == "ACCEPTED, but no smoother"
+  expect outcome(plan_of([0, 12, 0], [5, 5, 5])) == "NOT ACCEPTED"
+}

@@ -1,11 +1,22 @@
 // How rough a run of versines is, and a first proposal for a smoother one.
 import ./survey { Versine }
 
+// How much the step out of a station differs from the step into it. The two ends have no kink.
+pub spec fn kink_at(versines: [Versine], at: Int) -> Int {
+  if not (0 < at < versines.size - 1) { return 0 }
+  (step_in, step_out) = (versines[at] - versines[at - 1], versines[at + 1] - versines[at])
+  max(step_out - step_in, step_in - step_out)
+}
+
 // Adds up how much the step between neighbors changes. It's 0 on a circle, and on an even
 // transition.
 pub fn roughness(versines: [Versine]) -> Int {
+  claim result == range_list(0, versines.size).sum(at => kink_at(versines, at))
+
   var total = 0
   for at in 2..versines.size {
+    invariant total == range_list(0, at - 1).sum(done => kink_at(versines, done))
+
     total += (versines[at - 2] - 2 * versines[at - 1] + versines[at]).abs()
   }
 
