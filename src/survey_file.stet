@@ -69,8 +69,34 @@ pub fn parse_versine(text: Str) -> Versine? { Versine.of(try text.to_int()) }
 
 fn parse_distance(text: Str) -> Distance? { Distance.of(try text.to_int()) }
 
-fn parse_limit(text: Str) -> Limit? {
-  match text.words().list() {
+fn parse_limit(text: Str) -> Limit? { limit_from(text.words().list()) }
+
+// Whether the words are `in N`, `out N` or one of each, and give just these two distances.
+spec fn names_sides(words: [Str], inward: Distance?, outward: Distance?) -> Bool {
+  words.size == 2 * [inward, outward].count(side => side is not none)
+    and names_side(words, "in", inward)
+    and names_side(words, "out", outward)
+}
+
+spec fn names_side(words: [Str], side: Str, distance: Distance?) -> Bool {
+  most = distance else return true
+  any at in 1..words.size {
+    at % 2 == 1 and words[at - 1] == side and words[at].to_int() == most
+  }
+}
+
+fn limit_from(words: [Str]) -> Limit? {
+  // No word is ignored or guessed at, so only a blank means that there's no limit.
+  claim (result == survey.unlimited) == words.is_empty()
+  claim (result is some(:bridge)) == (words is ["bridge"])
+  claim every inward: Distance?, outward: Distance? {
+    (result == Limit.room(inward, outward)) == match words {
+      [either] => inward is some(most) and outward == most and either.to_int() == most
+      else => names_sides(words, inward, outward)
+    }
+  }
+
+  match words {
     [] => survey.unlimited
     ["bridge"] => :bridge
     [either] => :room(try parse_distance(either), try parse_distance(either))

@@ -31,6 +31,24 @@ test "a limit that can't be understood is never taken for no limit" {
   expect refusal("versine\n1,bridge").starts_with("2: ")
 }
 
+test "a word that stands where in or out should is refused" {
+  limit = each("out 1 im 2", "out 1 out 2", "in 1 put 2", "on 1 out 2", "put 1 in 2", "up 1")
+  expect refusal("versine,limit\n1,{limit}").starts_with("2: expected a limit")
+}
+
+test "each way to write a limit is read from a file" {
+  plan = parse("versine,limit\n0,\n0,50\n0,in 10\n0,OUT  40\n0,in 10 out 40\n0,out 40 in 10\n0,0")
+  expect plan.stations.map(station => station.limit) == [
+    :room(none, none),
+    :room(50, 50),
+    :room(10, none),
+    :room(none, 40),
+    :room(10, 40),
+    :room(10, 40),
+    :room(0, 0),
+  ]
+}
+
 test "a file with no survey in it is refused" {
   expect refusal(each("", "1\n2\n")) == "1: there's no column named versine"
   expect refusal("versine\n").ends_with("there are no stations")
