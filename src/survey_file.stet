@@ -25,8 +25,15 @@ fn read_plan(text: Str) -> Plan {
     fail invalid(reader, "the column \"{unknown}\" isn't one of {columns.join(", ")}")
   }
 
-  var stations = List<Station>(), proposed = List<Versine>()
+  var stations = List<Station>(), proposed = List<Versine>(), last_row = reader.row_number
   while reader.next() {
+    // The reader skips blank lines, but in a file of one column that's a station with no versine.
+    skipped = reader.row_number - last_row - 1
+    if skipped > 0 and reader.names.size == 1 {
+      fail Invalid { line: reader.line - skipped, reason: "a station has no versine" }
+    }
+
+    last_row = reader.row_number
     if stations.size == max_stations {
       fail invalid(reader, "there are more than {max_stations.with_commas()} stations")
     }

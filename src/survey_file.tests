@@ -24,6 +24,21 @@ test "a bad versine is refused, with its line" {
   expect refusal("versine,proposed\n1,x").starts_with("2: proposed must be")
 }
 
+test "a gap in a lone column of versines is refused, and doesn't drop a station" {
+  expect refusal(each("versine\n1\n\n2\n", "versine\r\n1\r\n\r\n\r\n2", "\nversine\n\n2"))
+    == "3: a station has no versine"
+}
+
+test "a blank line that can't be a station is skipped" {
+  plan = parse(each("\n\nversine\n1\n2\n\n\n", "versine,limit\n\n1,\n\n2,\n"))
+  expect plan.measured() == [1, 2]
+}
+
+test "a second limit column can't hide a bridge" {
+  expect refusal("versine,limit,{each("limit", " Limit")}\n1,,bridge")
+    == "1: two columns have the same name"
+}
+
 test "a limit that can't be understood is never taken for no limit" {
   limit = each("brige", "-5", "in", "in x", "out -1", "in 1 in 2", "in 1 out x", "5 5")
   expect refusal("versine,limit\n1,{limit}").starts_with("2: expected a limit")
