@@ -1,7 +1,9 @@
 // What the worksheet's numbers mean on the ground. These claims speak of the string and the rail,
 // and not of running sums, so a slip in the method can't hide behind the same slip in its own
 // claims.
+import ./change { Change, effect, sideways }
 import ./plan { Plan }
+import ./survey { Versine }
 import ./worksheet { Row, first_sum_at, second_sum_at }
 
 // The track before and after the survey stays where it is.
@@ -27,35 +29,78 @@ pub proof fn remeasuring_gives_the_proposal(plan: Plan, at: Size) {
       + shift_at(plan.rows(), at + 1)
 }
 
-spec fn is_move(before: [Int], after: [Int], from: Size, to: Size) -> Bool {
-  from != to and after.size == before.size and every at, now in after {
-    now - before[at] == if at == from { -1 } else if at == to { 1 } else { 0 }
+proof fn first_sum_after(change: Change, plan: Plan, after: Plan, at: Size) {
+  require change.fits(plan) and change.leads(plan, after) and at < plan.size()
+  claim first_sum_at(after.differences(), at) - first_sum_at(plan.differences(), at)
+    == match change {
+      :move(from, to) => if from <= at < to { -1 } else if to <= at < from { 1 } else { 0 }
+      :propose(station, _) => if station <= at { change.added_at(plan, station) } else { 0 }
+    }
+
+  if at > 0 { first_sum_after(change, plan, after, at - 1) }
+}
+
+pub proof fn a_change_carries_the_track_beyond(change: Change, plan: Plan, after: Plan, at: Size) {
+  require change.fits(plan) and change.leads(plan, after) and at < plan.size()
+  claim after.shift_by_hand(at) - plan.shift_by_hand(at) == change.shift_at(plan, at)
+
+  if at > 0 {
+    a_change_carries_the_track_beyond(change, plan, after, at - 1)
+    first_sum_after(change, plan, after, at - 1)
   }
 }
 
-proof fn first_sum_after_a_move(before: [Int], after: [Int], from: Size, to: Size, at: Size) {
-  require is_move(before, after, from, to) and at < before.size
-  claim first_sum_at(after, at) - first_sum_at(before, at)
-    == if from <= at < to { -1 } else if to <= at < from { 1 } else { 0 }
+// Nothing before a move's two stations shifts, and all beyond them shifts as its sentence says.
+pub proof fn a_move_does_what_it_says(plan: Plan, from: Size, to: Size, at: Size) {
+  spec change = Change.move(from, to)
 
-  if at > 0 { first_sum_after_a_move(before, after, from, to, at - 1) }
+  require change.fits(plan) and at < plan.size()
+
+  claim if at <= min(from, to) and change.applied_to(plan) returns after {
+    effect(plan, after)[at] == 0
+  }
+
+  claim if at >= max(from, to)
+      and change.applied_to(plan) returns after
+      and change.describe(plan) returns sentence {
+    ends = "from station {plan.stations[from].name} to station {plan.stations[to].name}"
+    beyond = "all the track from station {plan.stations[max(from, to)].name} on"
+    sentence == "1 mm {ends} shifts {beyond} by {sideways(effect(plan, after)[at])}."
+  }
+
+  if change.applied_to(plan) returns after {
+    a_change_carries_the_track_beyond(change, plan, after, at)
+  }
 }
 
-// The track swings out by 2 mm a station after the one that lost a millimeter, and in by as much
-// after the one that gained it. So nothing before them moves, and all beyond them moves as one.
-pub proof fn a_move_carries_the_track_beyond(
-  before: [Int],
-  after: [Int],
-  from: Size,
-  to: Size,
+// Nothing up to a new versine's station shifts, and each station beyond it shifts farther than the
+// one before, as its sentence says.
+pub proof fn a_new_versine_does_what_it_says(
+  plan: Plan,
+  station: Size,
+  versine: Versine,
   at: Size,
 ) {
-  require is_move(before, after, from, to) and at < before.size
-  claim 2 * second_sum_at(after, at) - 2 * second_sum_at(before, at)
-    == 2 * max(at - to, 0) - 2 * max(at - from, 0)
+  spec change = Change.propose(station, versine)
 
-  if at > 0 {
-    a_move_carries_the_track_beyond(before, after, from, to, at - 1)
-    first_sum_after_a_move(before, after, from, to, at - 1)
+  require change.fits(plan) and at < plan.size()
+
+  spec is_swung = at > station and versine != plan.proposed[station]
+  claim if not is_swung and change.applied_to(plan) returns after { effect(plan, after)[at] == 0 }
+  claim if is_swung
+      and change.applied_to(plan) returns after
+      and change.describe(plan) returns sentence {
+    moved = effect(plan, after)
+    (was, name) = (plan.proposed[station], plan.stations[station].name)
+    values = "{versine} mm in place of {was} at station {name}"
+    swing = sideways(moved[at] - moved[at - 1])
+    sentence == "{values} swings the track beyond it, by a further {swing} at each station."
+  }
+
+  if change.applied_to(plan) returns after {
+    a_change_carries_the_track_beyond(change, plan, after, at)
+    if at > 0 {
+      a_change_carries_the_track_beyond(change, plan, after, at - 1)
+    }
   }
 }
