@@ -31,8 +31,23 @@ pub type App {
   last_move: Change? = none,
   earlier_plans: List<Frozen<Plan>> = [],
 }
+  claim every earlier in @earlier_plans { earlier.stations == @plan.stations }
+  // Nothing that the trainee does changes her survey.
+  claim every method { @plan.stations == (old @plan).stations }
+  // Each change to her proposal is kept for `undo`, and nothing that was kept is lost.
+  claim every method except [undo, switch_to] {
+    if @plan.proposed == (old @plan).proposed {
+      @earlier_plans == old @earlier_plans
+    } else {
+      @earlier_plans == old @earlier_plans + [Frozen.of(old @plan)]
+    }
+  }
 
-pub fn App.new(take plan: Plan) -> App { App { last_effect: List.filled(plan.size(), 0), plan } }
+pub fn App.new(take plan: Plan) -> App {
+  claim result.plan == old plan and result.earlier_plans.is_empty()
+
+  App { last_effect: List.filled(plan.size(), 0), plan }
+}
 
 pub fn App.select(edit self, at: Size) {
   require at < @plan.size()
@@ -141,6 +156,11 @@ pub fn App.reset(edit self) {
 }
 
 pub fn App.undo(edit self) {
+  claim match (old @earlier_plans).last() {
+    some(earlier) => @plan == earlier.value and @earlier_plans + [earlier] == old @earlier_plans
+    none => @plan == old @plan and @earlier_plans.is_empty()
+  }
+
   match @earlier_plans.pop() {
     some(earlier) => @switch_to(earlier.into_owned(), "Undone.")
     none => @message = "There's nothing to undo."
@@ -158,11 +178,15 @@ fn App.make(edit self, change: Change) {
 }
 
 fn App.commit(edit self, take after: Plan, take message: Text) {
+  proved require after.stations == @plan.stations
+
   if after.proposed != @plan.proposed { @earlier_plans.push(Frozen.of(@plan)) }
   @switch_to(after, message)
 }
 
 fn App.switch_to(edit self, take after: Plan, take message: Text) {
+  proved require after.stations == @plan.stations
+
   @last_effect = effect(@plan, after)
   @plan = after
   @message = message
