@@ -32,6 +32,17 @@ pub type App {
   earlier_plans: List<Frozen<Plan>> = [],
 }
   claim every earlier in @earlier_plans { earlier.stations == @plan.stations }
+  claim @selected < @plan.size() and @last_effect.size == @plan.size()
+  claim if @last_move is some(change) { change is :move(_, _) and change.fits(@plan) }
+  claim match @mode {
+    :carrying(at) | :typing(at, _) => at < @plan.size()
+    :suggesting(goal) => goal.stations == @plan.stations
+    else => true
+  }
+  // Whatever changes the proposal, the Moved column says how far each station went.
+  claim every method {
+    if @plan.proposed != (old @plan).proposed { @last_effect == effect(old @plan, @plan) }
+  }
   // Nothing that the trainee does changes her survey.
   claim every method { @plan.stations == (old @plan).stations }
   // Each change to her proposal is kept for `undo`, and nothing that was kept is lost.
@@ -59,6 +70,11 @@ pub fn App.cancel(edit self) { @mode = :browsing }
 
 // The change that's about to be made, if there is one.
 pub fn App.pending(self) -> Change? {
+  claim if result is some(change) { change.fits(@plan) }
+  claim if @mode is :carrying(from) {
+    if from == @selected { result is none } else { result == Change.move(from, @selected) }
+  }
+
   match @mode {
     :carrying(from) if from != @selected => :move(from, @selected)
     :typing(at, typed) => :propose(at, try parse_versine(typed))
@@ -69,21 +85,43 @@ pub fn App.pending(self) -> Change? {
 
 // How far the pending change would move each station, if it can be made.
 pub fn App.preview(self) -> List<Int>? {
+  claim if @pending() is some(change) and change.applied_to(@plan) returns after {
+    result == effect(@plan, after)
+  } else {
+    result is none
+  }
+
   after = (try @pending()).applied_to(@plan) catch OutOfRange(_) { return none }
   effect(@plan, after)
 }
 
 pub fn App.open_help(edit self) { @mode = :reading_help }
 
+// Whether a change, if there is one, has been made, or else refused as out of range.
+spec fn App.has_made(self, change: Change?, before: Plan) -> Bool {
+  made = change else return @plan == before
+  if made.applied_to(before) returns after {
+    @plan == after and @last_effect == effect(before, after)
+  } else {
+    @plan == before
+  }
+}
+
 pub fn App.pick_up(edit self) { @mode = :carrying(@selected) }
 
 pub fn App.put_down(edit self) {
+  claim @has_made((old self).pending(), old @plan)
+  claim if old @mode is :carrying(_) { @plan.proposed.sum() == (old @plan).proposed.sum() }
+
   pending = @pending()
   @cancel()
   if pending is some(change) { @make(change) }
 }
 
 pub fn App.repeat_move(edit self) {
+  claim @has_made(old @last_move, old @plan)
+  claim @plan.proposed.sum() == (old @plan).proposed.sum()
+
   if @last_move is some(change) { @make(change) } else { @message = "There's no move to repeat." }
 }
 
@@ -99,6 +137,8 @@ pub fn App.erase_char(edit self) {
 }
 
 pub fn App.enter_versine(edit self) {
+  claim @has_made((old self).pending(), old @plan)
+
   pending = @pending()
   @cancel()
   if pending is some(change) { @make(change) } else { @message = out_of_range }
@@ -112,6 +152,8 @@ pub fn App.suggest(edit self) {
 // The goal is kept, since a new search after each change might pick another, and go round in
 // circles.
 pub fn App.follow(edit self) {
+  claim @has_made((old self).pending(), old @plan)
+
   if @pending() is some(change) { @make(change) }
   @show_suggestion()
 }
@@ -140,11 +182,15 @@ pub fn App.next_step(edit self) {
 }
 
 fn App.go_to(edit self, step: Step) {
+  proved require step.at < @plan.size()
+
   @mode = :walking(step.stage)
   @selected = step.at
 }
 
 pub fn App.average(edit self) {
+  claim @plan.proposed.sum() == (old @plan).proposed.sum()
+
   @commit(
     @plan.with_proposed(smoothing.averaged(@plan.proposed)),
     "Each proposed versine was averaged with its neighbors. The total is the same.",
@@ -168,6 +214,9 @@ pub fn App.undo(edit self) {
 }
 
 fn App.make(edit self, change: Change) {
+  proved require change.fits(@plan)
+  claim @has_made(change, old @plan)
+
   after = change.applied_to(@plan) catch OutOfRange(_) {
     @message = out_of_range
     return
