@@ -1,13 +1,16 @@
 // A Session runs the view with no terminal.
 import extra/tui { Frame }
-import ./samples { plan_of }
+import ./by_hand
+import ./samples { Samples, SmallVersine, plan_from, plan_of }
 import ./survey
+import ./survey_file { limit_text }
 
 const escape = "\x1b"
 const up = "\x1b[A"
 const down = "\x1b[B"
 const right = "\x1b[C"
 const left = "\x1b[D"
+const home = "\x1b[H"
 const end = "\x1b[F"
 
 // A kink at station 2, and a bridge at station 4.
@@ -156,4 +159,130 @@ test "the help fits on a standard screen, and Escape closes it" {
   screen = screen_after("?")
   expect screen.contains("Meas Prop The measured") and screen.contains("q Quit, and print")
   expect screen_after("?a{escape}") == screen_after("")
+}
+
+// A station is a position, taken modulo the number of stations.
+type Action = move(from: u8, to: u8) | enter(at: u8, versine: SmallVersine) | repeat | reset | undo
+type Actions = List<Action> where it.size <= 12
+
+// What the trainee would have on paper.
+type Paper {
+  stations: List<survey.Station>,
+  proposed: List<Int>,
+  moved: List<Int>,
+  earlier: List<List<Int>> = [],
+  last_move: (Size, Size)? = none,
+}
+
+fn Paper.after_move(self, from: Size, to: Size) -> List<Int> {
+  var after = copy @proposed
+  after[from] -= 1
+  after[to] += 1
+  after
+}
+
+fn Paper.movement(self, after: [Int]) -> List<Int> {
+  (was, now) = (by_hand.work(@stations, @proposed), by_hand.work(@stations, after))
+  List.filled_by(after.size, at => now.shifts[at] - was.shifts[at])
+}
+
+fn Paper.write(edit self, take after: List<Int>) {
+  if after != @proposed { @earlier.push(@proposed) }
+  (@moved, @proposed) = (@movement(after), after)
+}
+
+// `next` is the proposal that's being previewed, if there is one.
+fn Paper.expect_on(self, screen: [Text], next: List<Int>?) {
+  working = by_hand.work(@stations, @proposed)
+  (title, moved) = if next is some(after) { ("Next", @movement(after)) } else { ("Moved", @moved) }
+  top = screen.find_where(line => line.contains(" Shift {title} Limit ")) else panic("no {title}")
+  for at, station in @stations {
+    cells: List<Text> = [
+      "{at} {station.measured} {@proposed[at]} {working.differences[at]}",
+      "{working.first_sums[at]} {working.second_sums[at]} {working.shifts[at]}",
+      if moved[at] > 0 { "+{moved[at]}" } else if moved[at] < 0 { "{moved[at]}" } else { "" },
+      if working.is_over[at] { "✗" } else { "" },
+      limit_text(station.limit),
+    ]
+    expect screen[top + 1 + at] == cells.filter(cell => not cell.is_empty()).join(" ")
+  }
+
+  measured = @stations.sum(station => Int(station.measured))
+  expect screen.has("Total {measured} {@proposed.sum()} {@proposed.sum() - measured}")
+  expect screen.has(check_line_for(working))
+  expect screen[0].ends_with("NOT ACCEPTED") == not working.is_accepted()
+}
+
+fn check_line_for(working: by_hand.Working) -> Text {
+  var line = ""
+  for (name, sums) in [("Sum 1", working.first_sums), ("Sum 2", working.second_sums)] {
+    last = sums[sums.size - 1]
+    line += if last == 0 { "✓ {name} closes at 0 " } else { "✗ {name} ends at {last} " }
+  }
+
+  line + match working.is_over.count(is_over => is_over) {
+    0 => "✓ Every shift is within its limit"
+    1 => "✗ Over the limit at 1 station"
+    count => "✗ Over the limit at {count} stations"
+  }
+}
+
+// Returns the lines on the screen after these keys, without the shifts' bars.
+fn press(edit session: ui.Session, edit app: App, keys: Str) -> List<Text> {
+  session.send_keys(keys, uses_alt: false)
+  render(edit session, edit app).text().lines().map(line => {
+    line.words().filter(word => not word.contains("│")).join(" ")
+  })
+}
+
+fn go_to(at: Size) -> Text { home + down.repeat(at) }
+
+test "every number on the screen is what she'd get by hand" (samples: Samples, actions: Actions) {
+  size = samples.size
+  var app = App.new(plan_from(samples)), session = ui.Session.new((160, 30))
+  var paper = Paper {
+    stations: app.plan.stations.value,
+    proposed: samples.map(sample => Int(sample.proposed)),
+    moved: List.filled(size, 0),
+  }
+
+  for action in actions {
+    keys = match action {
+      :move(giver, taker) => {
+        (from, to) = (giver % size, taker % size)
+        screen = press(edit session, edit app, "{go_to(from)} {go_to(to)}")
+        if from != to {
+          paper.expect_on(screen, paper.after_move(from, to))
+          paper.write(paper.after_move(from, to))
+          paper.last_move = (Size(from), Size(to))
+        }
+
+        " "
+      }
+      :enter(at, versine) => {
+        var after = copy paper.proposed
+        after[at % size] = versine
+        paper.expect_on(press(edit session, edit app, "{go_to(at % size)}{versine}"), after)
+        paper.write(after)
+        "\r"
+      }
+      :repeat => {
+        if paper.last_move is some((from, to)) { paper.write(paper.after_move(from, to)) }
+        "."
+      }
+      :reset => {
+        paper.write(samples.map(sample => Int(sample.measured)))
+        "r"
+      }
+      :undo => {
+        if paper.earlier.pop() is some(before) {
+          (paper.moved, paper.proposed) = (paper.movement(before), before)
+        }
+
+        "u"
+      }
+    }
+
+    paper.expect_on(press(edit session, edit app, keys), none)
+  }
 }

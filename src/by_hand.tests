@@ -1,0 +1,31 @@
+// The hand method as SPEC.md gives it, for other tests to compare with. It calls none of the
+// program's code, so that one slip can't change both.
+import ./survey { Limit, Station }
+
+pub data Working {
+  differences: List<Int>,
+  first_sums: List<Int>,
+  second_sums: List<Int>,
+  shifts: List<Int>,
+  is_over: List<Bool>,
+}
+
+pub fn work(stations: [Station], proposed: [Int]) -> Working {
+  size = stations.size
+  differences = List.filled_by(size, at => proposed[at] - stations[at].measured)
+  first_sums = List.filled_by(size, at => differences[..at + 1].sum())
+  second_sums = List.filled_by(size, at => first_sums[..at].sum())
+  shifts = second_sums.map(sum => 2 * sum)
+  is_over = List.filled_by(size, at => breaks(stations[at].limit, shifts[at]))
+  Working { differences, first_sums, second_sums, shifts, is_over }
+}
+
+pub fn Working.is_accepted(self) -> Bool {
+  @first_sums.last() == 0 and @second_sums.last() == 0 and not @is_over.has(true)
+}
+
+fn breaks(limit: Limit, shift: Int) -> Bool {
+  :room(inward, outward) = limit else return shift != 0
+  side = if shift > 0 { inward } else { outward }
+  side is some(most) and shift.abs() > most
+}
