@@ -36,7 +36,7 @@ pub type App {
   claim if @last_move is some(change) { change is :move(_, _) and change.fits(@plan) }
   claim match @mode {
     :carrying(at) | :typing(at, _) => at < @plan.size()
-    :suggesting(goal) => goal.stations == @plan.stations
+    :suggesting(goal) => goal.stations == @plan.stations and goal.is_accepted()
     else => true
   }
   // Whatever changes the proposal, the Moved column says how far each station went.
@@ -144,7 +144,18 @@ pub fn App.enter_versine(edit self) {
   if pending is some(change) { @make(change) } else { @message = out_of_range }
 }
 
+// Whether the suggestions have ended in an accepted plan, or else have one to offer.
+spec fn App.is_guided(self) -> Bool {
+  if @plan.is_accepted() {
+    @mode is :browsing
+  } else {
+    @mode is :suggesting(goal) and suggestion.distance(@plan.proposed, goal.proposed) > 0
+  }
+}
+
 pub fn App.suggest(edit self) {
+  claim @plan == old @plan and @is_guided()
+
   @mode = :suggesting(closing.accepted_plan_near(@plan))
   @show_suggestion()
 }
@@ -154,11 +165,31 @@ pub fn App.suggest(edit self) {
 pub fn App.follow(edit self) {
   claim @has_made((old self).pending(), old @plan)
 
-  if @pending() is some(change) { @make(change) }
+  // The suggestions only end in an accepted plan. They can't go on for ever, since each leaves one
+  // fewer to go.
+  claim if old @mode is :suggesting(_) { @is_guided() }
+  claim if old @mode is :suggesting(goal) and not @plan.is_accepted() {
+    @mode == old @mode
+      and suggestion.distance(@plan.proposed, goal.proposed)
+        == suggestion.distance((old @plan).proposed, goal.proposed) - 1
+  }
+
+  if @pending() is some(change) {
+    spec before = @plan
+    @make(change)
+    proof if @mode is :suggesting(goal) {
+      suggestion.a_suggestion_is_one_closer(before, goal.proposed, change, @plan)
+    }
+  }
+
   @show_suggestion()
 }
 
 fn App.show_suggestion(edit self) {
+  claim @plan == old @plan and @last_effect == old @last_effect
+  claim if @plan.is_accepted() { @mode is :browsing } else { @mode == old @mode }
+  claim if old @mode is :suggesting(_) { @is_guided() }
+
   if @plan.is_accepted() {
     @mode = :browsing
     @message =

@@ -1,5 +1,6 @@
 // Breaks the way from a proposal to a goal into single millimeters.
 import ./change { Change }
+import ./plan { Plan }
 import ./survey { Versine }
 
 // As by hand, the total is put right first, and then millimeters are moved in order along the
@@ -17,7 +18,15 @@ pub fn next_change(proposed: [Versine], goal: [Versine]) -> Change? {
     proposed[at] != goal[at] and versine == proposed[at] + (goal[at] - proposed[at]).sign()
   }
 
+  // A millimeter is only added or removed while the total is wrong.
+  claim (result is some(:move(_, _))) == (proposed != goal and proposed.sum() == goal.sum())
+  claim if result is some(:propose(at, versine)) {
+    versine - proposed[at] == (goal.sum() - proposed.sum()).sign()
+  }
+
+  proof surplus_less_shortfall(proposed, goal)
   excess = excesses(proposed, goal)
+  prove excess.sum() == proposed.sum() - goal.sum()
   (high, low) = (excess.find_where(mm => mm > 0), excess.find_where(mm => mm < 0))
   match (high, low) {
     (none, none) => none
@@ -28,7 +37,60 @@ pub fn next_change(proposed: [Versine], goal: [Versine]) -> Change? {
   }
 }
 
+// The millimeters that one list of versines has above another, station by station.
+spec fn surplus(versines: [Versine], others: [Versine]) -> Int {
+  range_list(0, min(versines.size, others.size)).sum(at => max(versines[at] - others[at], 0))
+}
+
+// A move mends a millimeter too many and one too few at once. Any other change mends just one.
+pub spec fn distance(proposed: [Versine], goal: [Versine]) -> Int {
+  max(surplus(proposed, goal), surplus(goal, proposed))
+}
+
+proof fn surplus_less_shortfall(proposed: [Versine], goal: [Versine]) {
+  require proposed.size == goal.size
+  claim surplus(proposed, goal) - surplus(goal, proposed) == proposed.sum() - goal.sum()
+}
+
+proof fn surplus_after(before: [Versine], goal: [Versine], at: Size, versine: Versine) {
+  require goal.size == before.size and at < before.size
+
+  spec after = before.with_item_at(at, versine)
+  claim surplus(after, goal) - max(versine - goal[at], 0)
+    == surplus(before, goal) - max(before[at] - goal[at], 0)
+  claim surplus(goal, after) - max(goal[at] - versine, 0)
+    == surplus(goal, before) - max(goal[at] - before[at], 0)
+
+  stations = range_list(0, goal.size)
+  sum_differs_at(stations, at, i => max(after[i] - goal[i], 0), i => max(before[i] - goal[i], 0))
+  sum_differs_at(stations, at, i => max(goal[i] - after[i], 0), i => max(goal[i] - before[i], 0))
+}
+
+pub proof fn a_suggestion_is_one_closer(plan: Plan, goal: [Versine], change: Change, after: Plan) {
+  require goal.size == plan.size() and next_change(plan.proposed, goal) == change
+  require change.leads(plan, after)
+  claim distance(after.proposed, goal) == distance(plan.proposed, goal) - 1
+
+  surplus_less_shortfall(plan.proposed, goal)
+  match change {
+    :move(from, to) => {
+      taken = plan.proposed.with_item_at(from, after.proposed[from])
+      prove after.proposed == taken.with_item_at(to, after.proposed[to])
+      surplus_after(plan.proposed, goal, from, after.proposed[from])
+      surplus_after(taken, goal, to, after.proposed[to])
+    }
+    :propose(at, versine) => {
+      prove after.proposed == plan.proposed.with_item_at(at, versine)
+      surplus_after(plan.proposed, goal, at, versine)
+    }
+  }
+}
+
 pub fn changes_left(proposed: [Versine], goal: [Versine]) -> Int {
+  require proposed.size == goal.size
+  claim result == distance(proposed, goal)
+  claim result >= 0 and (result == 0) == (proposed == goal)
+
   excess = excesses(proposed, goal)
   max(excess.sum(mm => max(mm, 0)), excess.sum(mm => max(-mm, 0)))
 }
