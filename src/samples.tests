@@ -1,4 +1,5 @@
 // Plans for the other tests to work on.
+import random
 import ./plan { Plan }
 import ./survey { Limit, Station, Versine, unlimited }
 
@@ -23,4 +24,34 @@ pub fn plan_from(samples: Samples) -> Plan {
     samples.map(sample => Versine(sample.proposed)),
     List.filled_by(samples.size, at => (at, samples[at].limit)),
   )
+}
+
+// A curve as it's found on the ground: a circle between two transitions, with each versine up to
+// 8 mm out. It has a bridge every 25 stations or so, and tight limits at about half of the rest.
+// The proposal is the curve as it was designed, which seldom closes.
+pub fn real_curve(size: Size, seed: u64) -> Plan {
+  var rng = random.new(seed), measured = List<Versine>(), designed = List<Versine>()
+  var limits = List<(Size, Limit)>()
+  (circle, transition) = (30 + rng.below(120), 5 + rng.below(8))
+  for at in 0..size {
+    versine = circle * min(min(at, size - 1 - at), transition) / transition
+    designed.push(Versine(versine))
+    measured.push(Versine(versine + rng.below(17) - 8))
+    limits.push(
+      (
+        at,
+        match rng.below(25) {
+          0 => :bridge
+          1..=4 => :room(rng.below(8), none)
+          5..=8 => :room(none, rng.below(8))
+          9..=12 => :room(rng.below(12), rng.below(12))
+          else => :room(50, 50)
+        },
+      )
+    )
+  }
+
+  // Every curve has at least this bridge, which is three stations long.
+  for at in size / 2..size / 2 + 3 { limits.push((at, :bridge)) }
+  plan_of(measured, designed, limits)
 }

@@ -51,6 +51,14 @@ fn main() {
     ("\r\r\r\r\r", "rejoins the old track"),
   ])
 
+  // A real curve's length, followed to the end. Enter does nothing once the plan is accepted.
+  play("versine,limit\n" + ("44,4\n57,in 2\n".repeat(9) + "61,bridge\n48,bridge\n").repeat(10), [
+    ("a", "NOT ACCEPTED"),
+    ("s", "to go"),
+    ("\r".repeat(1000), "rejoins the old track"),
+    ("", "Every shift is within its limit"),
+  ])
+
   // A long curve, with a bridge at every 50th station.
   play("versine,limit\n" + ("44,50\n57,50\n".repeat(24) + "61,bridge\n48,50\n").repeat(20), [
     ("a", "NOT ACCEPTED"),
