@@ -6,6 +6,9 @@
 // stops helping, the stride is halved. The result is close, but isn't always the closest.
 import ./plan { Plan }
 import ./survey { Versine }
+import ./worksheet { first_sum_at, second_sum_at }
+
+part closing_proof
 
 // Shifting one station alone takes nudges of 1, -2 and 1.
 const nudges = [-2, -1, 0, 1, 2]
@@ -19,13 +22,25 @@ const state_count = (2 * second_reach + 1) * first_span * nudges.size
 // What a round's nudges do to one station's row of the worksheet, in strides.
 data State { nudge: Int = 0, first_sum: Int = 0, second_sum: Int = 0 }
 
+spec fn State.is_in_reach(self) -> Bool {
+  -2 <= @nudge <= 2
+    and -first_reach <= @first_sum <= first_reach
+    and -second_reach <= @second_sum <= second_reach
+}
+
 fn State.index(self) -> Int {
+  claim if @is_in_reach() {
+    0 <= result < state_count and State.from_index(result) == self
+  }
+
   ((@second_sum + second_reach) * first_span + @first_sum + first_reach) * nudges.size
     + @nudge
     - nudges[0]
 }
 
-fn State.from_index(index: Int) -> State {
+fn State.from_index(index: Size) -> State {
+  claim if index < state_count { result.is_in_reach() }
+
   State {
     nudge: nudges[index % nudges.size],
     first_sum: index / nudges.size % first_span - first_reach,
@@ -67,17 +82,19 @@ pub fn accepted_plan_near(proposal: Plan) -> Plan {
   }
 
   var best = proposal.with_proposed(proposal.measured())
+  proof leaving_the_track_alone_is_accepted(best)
   var stride = (search.highest - search.lowest).ceil_div(2)
   while stride > 0 {
+    invariant best.is_accepted() and best.stations == proposal.stations
+
     nudged = search.round(best, stride)
-    if search.cost(nudged) < search.cost(best.proposed) {
-      best = best.with_proposed(nudged)
+    if search.cost(nudged.proposed) < search.cost(best.proposed) {
+      best = nudged
     } else {
       stride /= 2
     }
   }
 
-  if not best.is_accepted() { panic("the search only visits accepted plans") }
   best
 }
 
@@ -90,50 +107,92 @@ fn Search.cost(self, versines: [Versine]) -> Cost {
   cost
 }
 
-// Returns the cheapest accepted versines that one round can reach from an accepted plan.
-fn Search.round(self, plan: Plan, stride: Int) -> List<Versine> {
+// Returns the cheapest accepted plan that one round can reach from an accepted plan.
+fn Search.round(self, plan: Plan, stride: Int) -> Plan {
+  proved require plan.is_accepted()
+  claim result.is_accepted() and result.stations == plan.stations
+
   var costs = List<Cost?>.filled(state_count, none)
   costs[State {}.index()] = Cost {}
 
   // For each station and state, this has the state before it on the cheapest way there.
   var origins = List<List<u16>>()
   for at, row in plan.rows() {
-    var next_costs = List<Cost?>.filled(state_count, none)
-    var origin = List.filled(state_count, u16(0))
-    for index, reached in costs {
-      cost = reached else continue
-      state = State.from_index(index)
-      for nudge in nudges {
-        next = state.next(nudge) else continue
-        versine = plan.proposed[at] + stride * nudge
-        shift = row.shift + 2 * stride * next.second_sum
-        if not (@lowest <= versine <= @highest and plan.stations[at].limit.allows(shift)) {
-          continue
-        }
-
-        previous = if at == 0 { versine } else { plan.proposed[at - 1] + stride * state.nudge }
-        next_cost = cost.plus(versine - @wanted[at], versine - previous)
-        if next_costs[next.index()] is some(known) and known <= next_cost { continue }
-        next_costs[next.index()] = next_cost
-        origin[next.index()] = u16(index)
-      }
+    invariant origins.size == at and costs.size == state_count
+    invariant every index, cost in costs {
+      if cost is not none { @leads_back(plan, stride, origins, index) }
     }
 
+    (next_costs, origin) = @advance(plan, stride, at, row.shift, costs)
     costs = next_costs
     origins.push(origin)
   }
 
-  var versines = copy plan.proposed, state = cheapest_closed(costs)
+  var versines = copy plan.proposed, index = Size(cheapest_closed(costs).index())
+  spec way = way_to(origins, index)
+  proof the_way_back_is_sound(self, plan, stride, origins, index)
   for at, origin in reverse origins {
-    versines[at] = Versine(versines[at] + stride * state.nudge)
-    state = State.from_index(origin[state.index()])
+    invariant if at > 0 { index == way[at - 1] }
+    invariant versines.size == plan.size() and every i, versine in versines {
+      versine == plan.proposed[i] + if i < at { 0 } else { stride * State.from_index(way[i]).nudge }
+    }
+
+    versines[at] = Versine(versines[at] + stride * State.from_index(index).nudge)
+    index = origin[index]
   }
 
-  versines
+  nudged = plan.with_proposed(versines)
+  proof a_closed_way_is_accepted(self, plan, stride, way, nudged)
+  nudged
+}
+
+// Takes the cheapest way to each state one station farther. Returns each state's cost there, and
+// the state that it came from.
+fn Search.advance(
+  self,
+  plan: Plan,
+  stride: Int,
+  at: Size,
+  shift: Int,
+  costs: [Cost?],
+) -> (List<Cost?>, List<u16>) {
+  proved require costs.size == state_count and at < plan.size() and shift == plan.shift_by_hand(at)
+  claim @are_steps(plan, stride, at, costs, result.0, result.1)
+
+  var next_costs = List<Cost?>.filled(state_count, none)
+  var origin = List.filled(state_count, u16(0))
+  for index, reached in costs {
+    invariant @are_steps(plan, stride, at, costs, next_costs, origin)
+
+    cost = reached else continue
+    state = State.from_index(index)
+    for nudge in nudges {
+      invariant @are_steps(plan, stride, at, costs, next_costs, origin)
+
+      next = state.next(nudge) else continue
+      versine = plan.proposed[at] + stride * nudge
+      next_shift = shift + 2 * stride * next.second_sum
+      if not (@lowest <= versine <= @highest and plan.stations[at].limit.allows(next_shift)) {
+        continue
+      }
+
+      previous = if at == 0 { versine } else { plan.proposed[at - 1] + stride * state.nudge }
+      next_cost = cost.plus(versine - @wanted[at], versine - previous)
+      if next_costs[next.index()] is some(known) and known <= next_cost { continue }
+      prove @may_step(plan, stride, at, index, next.index())
+      next_costs[next.index()] = next_cost
+      origin[next.index()] = u16(index)
+    }
+  }
+
+  (next_costs, origin)
 }
 
 // Of the last station's states, only those with both sums unchanged keep the plan closed.
 fn cheapest_closed(costs: [Cost?]) -> State {
+  claim result.is_in_reach() and result.first_sum == 0 and result.second_sum == 0
+  claim costs[result.index()] is not none
+
   closed = nudges.filter_map(nudge => costs[State { nudge }.index()].map(cost => (cost, nudge)))
   (_, nudge) = closed.min() else panic("nudging nothing keeps the plan closed")
   State { nudge }

@@ -69,7 +69,7 @@ pub fn Plan.rows(self) -> List<Row> { worksheet.work_out(@differences()) }
 pub spec fn Plan.shift_by_hand(self, at: Int) -> Int { 2 * second_sum_at(@differences(), at) }
 
 pub spec fn Plan.shifts_too_far(self, at: Int) -> Bool {
-  0 <= at < @size() and not @stations[at].limit.allows(@shift_by_hand(at))
+  0 <= at < @size() and not @stations[at].limit.covers(@shift_by_hand(at))
 }
 
 // How a plan stands: where its two running sums end, and how many stations shift too far.
@@ -80,7 +80,7 @@ pub fn Plan.verdict(self) -> Verdict {
   claim result.second_sum == second_sum_at(@differences(), @size() - 1)
   claim result.over_limit == range_list(0, @size()).count(at => @shifts_too_far(at))
   claim (result.over_limit == 0)
-    == every at, station in @stations { station.limit.allows(@shift_by_hand(at)) }
+    == every at, station in @stations { station.limit.covers(@shift_by_hand(at)) }
 
   rows = @rows()
   end = rows[rows.size - 1]
@@ -100,9 +100,7 @@ pub fn Plan.is_accepted(self) -> Bool {
   claim result
     == (first_sum_at(@differences(), @size() - 1) == 0
       and second_sum_at(@differences(), @size() - 1) == 0
-      and every at, station in @stations {
-        station.limit.allows(2 * second_sum_at(@differences(), at))
-      })
+      and every at, station in @stations { station.limit.covers(@shift_by_hand(at)) })
 
   @verdict() == Verdict { first_sum: 0, second_sum: 0, over_limit: 0 }
 }

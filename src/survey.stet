@@ -18,14 +18,17 @@ pub const unlimited: Limit = :room(none, none)
 
 pub data Station { name: Text, measured: Versine, limit: Limit = unlimited }
 
+// This is `allows` for proofs, whose numbers can be of any size.
+pub spec fn Limit.covers(self, shift: Int) -> Bool {
+  :room(inward, outward) = self else return shift == 0
+  not ((inward is some(most) and shift > most) or (outward is some(far) and -shift > far))
+}
+
 pub fn Limit.allows(self, shift: Int) -> Bool {
   // The track can always stay where it is, and on a bridge it has to.
   claim if shift == 0 { result }
   claim if self is :bridge { result == (shift == 0) }
-  claim if self is :room(inward, outward) {
-    result
-      == not ((inward is some(most) and shift > most) or (outward is some(far) and -shift > far))
-  }
+  claim result == @covers(shift)
 
   match self {
     :bridge => shift == 0
