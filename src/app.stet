@@ -155,6 +155,8 @@ spec fn App.is_guided(self) -> Bool {
 
 pub fn App.suggest(edit self) {
   claim @plan == old @plan and @is_guided()
+  claim never panics
+  claim terminates
 
   @mode = :suggesting(closing.accepted_plan_near(@plan))
   @show_suggestion()
@@ -164,6 +166,8 @@ pub fn App.suggest(edit self) {
 // circles.
 pub fn App.follow(edit self) {
   claim @has_made((old self).pending(), old @plan)
+  claim never panics
+  claim terminates
 
   // The suggestions only end in an accepted plan. They can't go on for ever, since each leaves one
   // fewer to go.

@@ -5,7 +5,7 @@
 // by at most two strides, and picks the best combination by dynamic programming. When that
 // stops helping, the stride is halved. The result is close, but isn't always the closest.
 import ./plan { Plan }
-import ./survey { Versine }
+import ./survey { Versine, max_stations, max_versine }
 import ./worksheet { first_sum_at, second_sum_at }
 
 part closing_proof
@@ -19,6 +19,8 @@ const second_reach = 32
 const first_span = 2 * first_reach + 1
 const state_count = (2 * second_reach + 1) * first_span * nudges.size
 
+type Stride = Int where 0 <= it <= max_versine
+
 // What a round's nudges do to one station's row of the worksheet, in strides.
 data State { nudge: Int = 0, first_sum: Int = 0, second_sum: Int = 0 }
 
@@ -29,9 +31,8 @@ spec fn State.is_in_reach(self) -> Bool {
 }
 
 fn State.index(self) -> Int {
-  claim if @is_in_reach() {
-    0 <= result < state_count and State.from_index(result) == self
-  }
+  proved require @is_in_reach()
+  claim 0 <= result < state_count and State.from_index(result) == self
 
   ((@second_sum + second_reach) * first_span + @first_sum + first_reach) * nudges.size
     + @nudge
@@ -50,10 +51,17 @@ fn State.from_index(index: Size) -> State {
 
 // Returns the state at the next station, or none if that's out of reach.
 fn State.next(self, nudge: Int) -> State? {
+  proved require @is_in_reach() and -2 <= nudge <= 2
+
   next = State { nudge, first_sum: @first_sum + nudge, second_sum: @second_sum + @first_sum }
   if next.first_sum.abs() > first_reach or next.second_sum.abs() > second_reach { return none }
   next
 }
+
+// The most that a versine can differ from another, even one that's been nudged out of range.
+const max_gap = 4 * max_versine
+
+type Gap = Int where -max_gap <= it <= max_gap
 
 // Both are sums of squares: of the departures from the proposal and, to break a tie, of the steps
 // between neighbors. Squares spread a correction thinly, so that it doesn't make a new kink.
@@ -61,7 +69,11 @@ data Cost { departure: Int = 0, steps: Int = 0 }
 
 Cost is Ordered
 
-fn Cost.plus(self, departure: Int, step: Int) -> Cost {
+fn Cost.plus(self, departure: Gap, step: Gap) -> Cost {
+  proved require @is_for(max_stations)
+  claim 0 <= result.departure - @departure <= max_square
+    and 0 <= result.steps - @steps <= max_square
+
   Cost { departure: @departure + departure * departure, steps: @steps + step * step }
 }
 
@@ -71,6 +83,9 @@ data Search { wanted: List<Versine>, lowest: Versine, highest: Versine }
 
 pub fn accepted_plan_near(proposal: Plan) -> Plan {
   claim result.is_accepted() and result.stations == proposal.stations
+  claim if proposal.is_accepted() { result == proposal }
+  claim never panics
+  claim terminates
 
   if proposal.is_accepted() { return proposal }
 
@@ -83,9 +98,11 @@ pub fn accepted_plan_near(proposal: Plan) -> Plan {
 
   var best = proposal.with_proposed(proposal.measured())
   proof leaving_the_track_alone_is_accepted(best)
-  var stride = (search.highest - search.lowest).ceil_div(2)
+  var stride = Stride((search.highest - search.lowest).ceil_div(2))
   while stride > 0 {
     invariant best.is_accepted() and best.stations == proposal.stations
+    invariant search.suits(best)
+    decreases (stride, search.cost(best.proposed).departure, search.cost(best.proposed).steps)
 
     nudged = search.round(best, stride)
     if search.cost(nudged.proposed) < search.cost(best.proposed) {
@@ -99,8 +116,14 @@ pub fn accepted_plan_near(proposal: Plan) -> Plan {
 }
 
 fn Search.cost(self, versines: [Versine]) -> Cost {
+  require versines.size == @wanted.size and versines.size <= max_stations
+  claim never panics
+  claim result.is_for(versines.size)
+
   var cost = Cost {}
   for at, versine in versines {
+    invariant cost.is_for(at)
+
     cost = cost.plus(versine - @wanted[at], if at == 0 { 0 } else { versine - versines[at - 1] })
   }
 
@@ -108,9 +131,10 @@ fn Search.cost(self, versines: [Versine]) -> Cost {
 }
 
 // Returns the cheapest accepted plan that one round can reach from an accepted plan.
-fn Search.round(self, plan: Plan, stride: Int) -> Plan {
-  proved require plan.is_accepted()
-  claim result.is_accepted() and result.stations == plan.stations
+fn Search.round(self, plan: Plan, stride: Stride) -> Plan {
+  proved require plan.is_accepted() and @suits(plan)
+  claim result.is_accepted() and result.stations == plan.stations and @suits(result)
+  claim never panics
 
   var costs = List<Cost?>.filled(state_count, none)
   costs[State {}.index()] = Cost {}
@@ -118,7 +142,7 @@ fn Search.round(self, plan: Plan, stride: Int) -> Plan {
   // For each station and state, this has the state before it on the cheapest way there.
   var origins = List<List<u16>>()
   for at, row in plan.rows() {
-    invariant origins.size == at and costs.size == state_count
+    invariant origins.size == at and are_costs_for(costs, at)
     invariant every index, cost in costs {
       if cost is not none { @leads_back(plan, stride, origins, index) }
     }
@@ -151,23 +175,35 @@ fn Search.round(self, plan: Plan, stride: Int) -> Plan {
 fn Search.advance(
   self,
   plan: Plan,
-  stride: Int,
+  stride: Stride,
   at: Size,
   shift: Int,
   costs: [Cost?],
 ) -> (List<Cost?>, List<u16>) {
-  proved require costs.size == state_count and at < plan.size() and shift == plan.shift_by_hand(at)
-  claim @are_steps(plan, stride, at, costs, result.0, result.1)
+  proved require @suits(plan) and at < plan.size() and are_costs_for(costs, at)
+  proved require shift == plan.shift_by_hand(at) and plan.stations[at].limit.covers(shift)
+  claim @are_steps(plan, stride, at, costs, result.0, result.1) and are_costs_for(result.0, at + 1)
+  claim never panics
 
   var next_costs = List<Cost?>.filled(state_count, none)
   var origin = List.filled(state_count, u16(0))
   for index, reached in costs {
     invariant @are_steps(plan, stride, at, costs, next_costs, origin)
+    invariant every known in next_costs {
+      if known is some(cost) { cost.is_for(at + 1) }
+    }
+
+    invariant if index > start { next_costs[start] is not none }
 
     cost = reached else continue
     state = State.from_index(index)
-    for nudge in nudges {
+    for tried, nudge in nudges {
       invariant @are_steps(plan, stride, at, costs, next_costs, origin)
+      invariant every known in next_costs {
+        if known is some(c) { c.is_for(at + 1) }
+      }
+
+      invariant if index > start or (index == start and tried > 2) { next_costs[start] is not none }
 
       next = state.next(nudge) else continue
       versine = plan.proposed[at] + stride * nudge
@@ -190,6 +226,8 @@ fn Search.advance(
 
 // Of the last station's states, only those with both sums unchanged keep the plan closed.
 fn cheapest_closed(costs: [Cost?]) -> State {
+  proved require costs.size == state_count and costs[start] is not none
+  claim never panics
   claim result.is_in_reach() and result.first_sum == 0 and result.second_sum == 0
   claim costs[result.index()] is not none
 

@@ -5,6 +5,24 @@ part of closing
 // The state before the first station, in which nothing has been nudged.
 const start: Size = State {}.index()
 
+const max_square = max_gap * max_gap
+
+// Whether this could be the cost of so many stations, which keeps it from overflowing.
+spec fn Cost.is_for(self, station_count: Int) -> Bool {
+  0 <= @departure <= station_count * max_square and 0 <= @steps <= station_count * max_square
+}
+
+// Nudging nothing is always allowed, so the state that a way starts in always has a cost.
+spec fn are_costs_for(costs: [Cost?], station_count: Int) -> Bool {
+  costs.size == state_count and costs[start] is not none and every known in costs {
+    if known is some(cost) { cost.is_for(station_count) }
+  }
+}
+
+spec fn Search.suits(self, plan: Plan) -> Bool {
+  @wanted.size == plan.size() and every versine in plan.proposed { @lowest <= versine <= @highest }
+}
+
 // Whether a way may go from one state to another at a station.
 spec fn Search.may_step(self, plan: Plan, stride: Int, at: Int, from: Int, to: Int) -> Bool {
   opaque
