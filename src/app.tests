@@ -1,5 +1,5 @@
 import ./by_hand
-import ./samples { Samples, plan_from, real_curve }
+import ./samples { RealSize, Samples, plan_from, real_curve }
 
 test "suggestions reach an accepted plan in no more steps than they promised" (samples: Samples) {
   var app = App.new(plan_from(samples))
@@ -39,8 +39,6 @@ fn follow_to_the_end(start: Plan) {
   for _ in 0..followed { app.undo() }
   expect app.plan == start
 }
-
-type RealSize = Int where 30 <= it <= 200
 
 test "suggestions close a real curve's design" (size: RealSize, seed: u64) {
   follow_to_the_end(real_curve(size, seed))

@@ -1,4 +1,4 @@
-import ./samples { Samples, plan_from, plan_of }
+import ./samples { RealSize, Samples, plan_from, plan_of, real_curve }
 
 test "an accepted plan is left as it is" {
   expect accepted_plan_near(plan_of([0, 12, 0], [3, 6, 3])).proposed == [3, 6, 3]
@@ -53,4 +53,25 @@ test "on a short curve, trying every shift finds nothing closer" {
 
 fn squared_gap(versines: [Int], wanted: [Versine]) -> Int {
   List.filled_by(wanted.size, at => (versines[at] - wanted[at]).pow(2)).sum()
+}
+
+test "no station can be shifted by 2 mm to come closer to the proposal" (
+  size: RealSize,
+  seed: u64,
+) {
+  plan = real_curve(size, seed)
+  known = (plan.measured() + plan.proposed).sorted()
+  found = accepted_plan_near(plan).proposed.map(versine => Int(versine))
+  for at in 1..size - 1 {
+    for side in [-1, 1] {
+      var other = copy found
+      other[at - 1] += side
+      other[at] -= 2 * side
+      other[at + 1] += side
+      if other.all(versine => known[0] <= versine <= known[known.size - 1])
+          and plan.with_proposed(other.map(versine => Versine(versine))).is_accepted() {
+        expect squared_gap(other, plan.proposed) >= squared_gap(found, plan.proposed)
+      }
+    }
+  }
 }

@@ -26,6 +26,8 @@ pub fn plan_from(samples: Samples) -> Plan {
   )
 }
 
+pub type RealSize = Int where 30 <= it <= 200
+
 // A curve as it's found on the ground: a circle between two transitions, with each versine up to
 // 8 mm out. It has a bridge every 25 stations or so, and tight limits at about half of the rest.
 // The proposal is the curve as it was designed, which seldom closes.
