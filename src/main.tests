@@ -46,6 +46,23 @@ test "a file is loaded, and its worksheet is printed at the end" {
   expect Stdout.out.contains("\n      1    12     6    -6     -3      3      6\n")
 }
 
+test "the worksheet that's printed has the trainee's changes, even after Ctrl-C" {
+  run_as_written()
+  Env.arguments = ["curve.csv"]
+  Fs.files["curve.csv"] = copy "versine\n0\n12\n0\n".bytes
+  (key, exit_code) = each(("q", 0), ("\x03", 130))
+  Stdin.after(1s, "a")
+  Stdin.after(2s, key)
+  expect main() == exit_code
+  expect Stdout.out.contains("\n      1    12     6    -6     -3      3      6\n")
+  expect Stdout.out.ends_with("\nACCEPTED\n")
+}
+
+test "a bad command line is refused" {
+  Env.arguments = ["one.csv", "two.csv"]
+  expect main() == 2
+}
+
 test "a file that's missing is reported" {
   Env.arguments = ["curve.csv"]
   expect main() == 1 and Log.lines == [`versine: "curve.csv": no such file or folder`]

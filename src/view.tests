@@ -1,5 +1,5 @@
 // A Session runs the view with no terminal.
-import extra/tui { Frame }
+import extra/tui { Frame, Style }
 import ./by_hand
 import ./samples { Samples, SmallVersine, plan_from, plan_of }
 import ./survey
@@ -87,6 +87,11 @@ test "a typed versine is proposed at Enter" {
   expect screen_after("7{escape}") == screen_after("")
 }
 
+test "a typed versine goes to the station where she began to type it" {
+  screen = screen_after("{down}7{down}5\r")
+  expect screen.contains("\n1 4 75 71 ") and screen.contains("\n2 16 16 0 ")
+}
+
 test "a typed versine that's no number, or too large, is refused" {
   screen = screen_after("{each("-", "1-1", "10000", "99999999999999999999")}\r")
   expect screen.contains("from -9999 to 9999") and screen.contains("\nTotal 32 32 0")
@@ -126,10 +131,27 @@ test "the verdict says if an accepted plan gains nothing" {
   expect screen_after("a", plan_of([0, 12, 0], [0, 12, 0])).contains("curve ACCEPTED\n")
 }
 
+fn style_of(frame: Frame, text: Str) -> Style? {
+  frame.runs().flat_map(line => line).first_where(run => run.text.contains(text))?.style
+}
+
+test "only what's met is green" {
+  frame = frame_after("", kinked().with_proposed([1, 3, 16, 4, 8, 0]))
+  expect style_of(frame, "Sum 1 closes") == styles.good
+  expect style_of(frame, each("NOT ACCEPTED", "Sum 2 ends", "Over the limit", "✗ bridge"))
+    == styles.bad
+  expect style_of(frame_after(""), "ACCEPTED") == styles.good
+}
+
 test "a suggestion is shown before it's followed" {
   expect screen_after("1\rs").contains("1 suggestion to go. Next: 0 mm in place of 1 at station 0")
   expect screen_after("1\rs{escape}").contains("\nTotal 32 33 1")
   expect screen_after("1\rs\r").contains("\nTotal 32 32 0")
+}
+
+test "the station that a suggestion is about is selected" {
+  frame = frame_after("s", kinked().with_proposed([0, 4, 16, 5, 8, 0]))
+  expect ui.highlighted_text(frame).trim().starts_with("3 ")
 }
 
 test "following the suggestions frees the bridge, and keeps the curve smoother" {

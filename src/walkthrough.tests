@@ -1,4 +1,5 @@
 import ./samples { plan_of }
+import ./survey
 
 test "every cell is explained, in the order that it's written by hand" {
   sheet = Sheet(plan_of([0, 12, 0], [3, 5, 4], [(1, :bridge)]))
@@ -22,6 +23,18 @@ test "every cell is explained, in the order that it's written by hand" {
     Station 1: 2 × 3 = 6, or 6 mm inward, which is over the limit.
     Station 2: 2 × (-1) = -2, or 2 mm outward.
     """
+}
+
+test "the last cell of each sum says whether the track rejoins the old line" {
+  cases: List<(Stage, List<survey.Versine>, Text)> = [
+    (:sum_once, [0, 0, 1], "= 1, so the track ends at an angle to the old line."),
+    (:sum_once, [0, 0, -1], "= -1, so the track ends at an angle to the old line."),
+    (:sum_again, [0, 1, -1], "= 1, so the track ends off the old line."),
+    (:sum_again, [1, -2, 1], "= 0, so the track ends on the old line."),
+  ]
+  for (stage, proposed, ending) in cases {
+    expect Step { stage, at: 2 }.explain(Sheet(plan_of([0, 0, 0], proposed))).ends_with(ending)
+  }
 }
 
 test "a second sum comes from the row above" {
