@@ -100,8 +100,8 @@ pub fn accepted_plan_near(proposal: Plan) -> Plan {
   proof leaving_the_track_alone_is_accepted(best)
   var stride = Stride((search.highest - search.lowest).ceil_div(2))
   while stride > 0 {
+    // Every plan on the way is accepted, and each round lowers the cost or else the stride.
     invariant best.is_accepted() and best.stations == proposal.stations
-    invariant search.suits(best)
     decreases (stride, search.cost(best.proposed).departure, search.cost(best.proposed).steps)
 
     nudged = search.round(best, stride)
@@ -122,8 +122,6 @@ fn Search.cost(self, versines: [Versine]) -> Cost {
 
   var cost = Cost {}
   for at, versine in versines {
-    invariant cost.is_for(at)
-
     cost = cost.plus(versine - @wanted[at], if at == 0 { 0 } else { versine - versines[at - 1] })
   }
 

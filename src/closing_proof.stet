@@ -153,7 +153,6 @@ proof fn a_closed_way_is_accepted(
   states_track_the_sums(search, plan, stride, way, nudged, way.size - 1)
   prove every at, station in nudged.stations { station.limit.covers(nudged.shift_by_hand(at)) } by {
     states_track_the_sums(search, plan, stride, way, nudged, at)
-    prove search.may_step(plan, stride, at, before(way, at), way[at])
   }
 }
 
@@ -162,5 +161,4 @@ proof fn leaving_the_track_alone_is_accepted(plan: Plan) {
   claim plan.is_accepted()
 
   prove every at in 0..plan.size() { first_sum_at(plan.differences(), at) == 0 }
-  prove every at in 0..plan.size() { second_sum_at(plan.differences(), at) == 0 }
 }

@@ -63,7 +63,6 @@ proof fn surplus_after(before: [Versine], goal: [Versine], at: Size, versine: Ve
 
   stations = range_list(0, goal.size)
   sum_differs_at(stations, at, i => max(after[i] - goal[i], 0), i => max(before[i] - goal[i], 0))
-  sum_differs_at(stations, at, i => max(goal[i] - after[i], 0), i => max(goal[i] - before[i], 0))
 }
 
 pub proof fn a_suggestion_is_one_closer(plan: Plan, goal: [Versine], change: Change, after: Plan) {
@@ -79,10 +78,7 @@ pub proof fn a_suggestion_is_one_closer(plan: Plan, goal: [Versine], change: Cha
       surplus_after(plan.proposed, goal, from, after.proposed[from])
       surplus_after(taken, goal, to, after.proposed[to])
     }
-    :propose(at, versine) => {
-      prove after.proposed == plan.proposed.with_item_at(at, versine)
-      surplus_after(plan.proposed, goal, at, versine)
-    }
+    :propose(at, versine) => surplus_after(plan.proposed, goal, at, versine)
   }
 }
 
