@@ -251,6 +251,7 @@ pub fn App.undo(edit self) {
 fn App.make(edit self, change: Change) {
   proved require change.fits(@plan)
   claim @has_made(change, old @plan)
+  claim if change.applied_to(old @plan) returns _ { @message == change.describe(old @plan) }
 
   after = change.applied_to(@plan) catch OutOfRange(_) {
     @message = out_of_range

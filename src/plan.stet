@@ -64,7 +64,12 @@ pub fn Plan.differences(self) -> List<Difference> {
   List.filled_by(@size(), at => Difference(@proposed[at] - @stations[at].measured))
 }
 
-pub fn Plan.rows(self) -> List<Row> { worksheet.work_out(@differences()) }
+pub fn Plan.rows(self) -> List<Row> {
+  claim result.size == @stations.size
+  claim every at, row in result { row.shift == @shift_by_hand(at) }
+
+  worksheet.work_out(@differences())
+}
 
 pub spec fn Plan.shift_by_hand(self, at: Int) -> Int { 2 * second_sum_at(@differences(), at) }
 
