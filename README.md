@@ -36,21 +36,36 @@ A survey is a CSV file with a row for each station, in order. Lengths are whole 
 A positive shift is inward, toward the center of a curve whose versines are positive.
 
 ## What's checked
-Proved:
-- Moving a millimeter changes just two stations' versines, and keeps the total. Averaging keeps the
-  total too.
+Proved, for every survey:
+- Moving a millimeter changes just its two stations' versines, and keeps the total. It's refused
+  only if a versine would pass 9999 mm either way. Averaging keeps the total too.
 - Each shift is twice the second running sum of the differences.
-- A plan is accepted exactly when both sums end at zero and every shift is within its limit.
+- A plan is accepted exactly when both sums end at zero and every shift is within its limit. The
+  verdict has both sums' ends, and the exact number of stations that are over their limits.
+- A plan is called plain ACCEPTED exactly when it's accepted and less rough than the survey.
 - An accepted plan moves no bridge and neither end, and measuring the shifted track with a string
   would give the proposed versines.
-- A move leaves the track before its two stations alone, and shifts all the track beyond them alike.
-- Each suggestion takes one or two versines a millimeter toward the goal that it's given.
+- A move leaves the track before its two stations alone, and shifts all the track beyond them alike,
+  by the amount and to the side that its sentence gives. A typed versine swings the track beyond it
+  as its sentence says.
+- The numbers for the Next column are what the pending change would do to each shift, and those for
+  Moved are what the last change did.
+- Following the suggestions ends, and only in an accepted plan. Until then, each one leaves exactly
+  one fewer to go. Finding and following them can't panic, though it can run out of memory.
+- No action changes the survey. Each change to the proposal is kept, and undo brings back the plans
+  in reverse order.
+- A limit's words are read as one of the forms above, or refused. Only a blank means no limit.
 
-Checked on every call: the goal that's found for the suggestions is an accepted plan.
-
-Only tested: reading surveys, the keys, undo, all that's drawn or printed, that following the
-suggestions ends in an accepted plan, and that this plan is close to your proposal. It may not be
-the closest.
+The proofs start from the survey as it was read, and from the actions that the keys call. They end
+at the numbers and sentences that are handed to the screen. These are only tested:
+- Reading a file into rows, cells and words.
+- Which action each key calls, and which stations and versine it means.
+- All that's drawn or printed, including the walkthrough. The worksheet and the three checks on the
+  screen are compared with a separate working by hand, after generated moves, entries and undos.
+- That averaging smooths a curve.
+- That the suggestions end close to your proposal, with no versine beyond the highest or the lowest.
+  They may not end at the closest plan. They're followed to the end on generated curves of 30 to 200
+  stations, with bridges and tight limits.
 
 The screen waits while the first suggestion is found. That typically takes under a second for 200
 stations, and some seconds for thousands. For hundreds of thousands, expect minutes and gigabytes.
