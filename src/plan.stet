@@ -1,6 +1,6 @@
 // A surveyed curve with the versines that are proposed for it, and the rule for accepting them.
 import ./survey { Station, Versine, max_stations, max_versine }
-import ./worksheet { Difference, Row, first_sum_at, second_sum_at }
+import ./worksheet { Difference, Row, first_sum_at, max_shift, second_sum_at }
 
 pub type Plan { pub readonly stations: Frozen<List<Station>>, pub readonly proposed: List<Versine> }
   where 1 <= stations.size <= max_stations and proposed.size == stations.size
@@ -67,6 +67,7 @@ pub fn Plan.differences(self) -> List<Difference> {
 pub fn Plan.rows(self) -> List<Row> {
   claim result.size == @stations.size
   claim every at, row in result { row.shift == @shift_by_hand(at) }
+  claim every row in result { -max_shift <= row.shift <= max_shift }
 
   worksheet.work_out(@differences())
 }

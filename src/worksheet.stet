@@ -2,6 +2,8 @@
 import ./survey { max_stations, max_versine }
 
 const max_difference = 2 * max_versine
+const max_first_sum = max_stations * max_difference
+pub const max_shift = 2 * max_stations * max_first_sum
 
 // A proposed versine, less the measured one.
 pub type Difference = Int where -max_difference <= it <= max_difference
@@ -34,8 +36,14 @@ pub fn work_out(differences: [Difference]) -> List<Row> {
       and row.shift == 2 * row.second_sum
   }
 
+  claim every row in result { -max_shift <= row.shift <= max_shift }
+
   var rows = List<Row>(), first_sum = 0, second_sum = 0
-  for difference in differences {
+  for at, difference in differences {
+    // Each station adds only so much to each sum, so no shift can overflow.
+    invariant -at * max_difference <= first_sum <= at * max_difference
+    invariant -at * max_first_sum <= second_sum <= at * max_first_sum
+
     second_sum += first_sum
     first_sum += difference
     rows.push(Row { difference, first_sum, second_sum, shift: 2 * second_sum })
