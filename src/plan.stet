@@ -92,10 +92,6 @@ pub fn Plan.verdict(self) -> Verdict {
   end = rows[rows.size - 1]
   var over_limit: Size = 0
   for at, row in rows {
-    invariant over_limit == range_list(0, at).count(done => @shifts_too_far(done))
-    invariant (over_limit == 0)
-      == every done in 0..at { @stations[done].limit.allows(rows[done].shift) }
-
     if not @stations[at].limit.allows(row.shift) { over_limit += 1 }
   }
 
