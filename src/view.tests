@@ -97,6 +97,11 @@ test "a typed versine that's no number, or too large, is refused" {
   expect screen.contains("from -9999 to 9999") and screen.contains("\nTotal 32 32 0")
 }
 
+test "half a millimeter is refused, and isn't read as ten times as much" {
+  screen = screen_after("12{each(".", ",")}5\r")
+  expect screen.contains("has to be a whole number") and screen.contains("\nTotal 32 32 0")
+}
+
 test "a reset can be undone" {
   expect screen_after("7\rr").contains("\nTotal 32 32 0")
   expect screen_after("7\rrru").contains("\nTotal 32 39 7")
