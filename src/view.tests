@@ -102,6 +102,27 @@ test "half a millimeter is refused, and isn't read as ten times as much" {
   expect screen.contains("has to be a whole number") and screen.contains("\nTotal 32 32 0")
 }
 
+// Digits have a case of their own, so that they're drawn often.
+type Keystroke = digit(u8) | ascii(Printable) | other(Char)
+type Printable = u8 where ' ' <= it <= '~'
+
+test "whatever she types for a versine means what it would in a survey" (strokes: List<Keystroke>) {
+  var typed = "1"
+  for stroke in strokes.first_items(4) {
+    char = match stroke {
+      :digit(number) => Char('0' + number % 10)
+      :ascii(byte) => Char(byte)
+      :other(other) => other
+    }
+
+    // A control character isn't text, and q quits.
+    if not char.is_unsafe_to_print() and char != 'q' { typed.push_char(char) }
+  }
+
+  in_survey = survey_file.parse("versine\n{typed}").proposed[0] catch _ { 0 }
+  expect screen_after("{typed}\r", plan_of([0], [0])).contains("\nTotal 0 {in_survey} ")
+}
+
 test "a reset can be undone" {
   expect screen_after("7\rr").contains("\nTotal 32 32 0")
   expect screen_after("7\rrru").contains("\nTotal 32 39 7")
