@@ -72,7 +72,7 @@ fn read_versine(reader: csv.Reader, column: Str) -> Versine {
   )
 }
 
-pub fn parse_versine(text: Str) -> Versine? { Versine.of(try text.to_int()) }
+pub fn parse_versine(text: Str) -> Versine? { Versine.of(try unicode.trim(text).to_int()) }
 
 fn parse_distance(text: Str) -> Distance? { Distance.of(try text.to_int()) }
 

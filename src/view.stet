@@ -62,7 +62,9 @@ fn browsing_keys(edit app: App) {
   if ui.is_pressed(:char('u'), help: "undo") { app.undo() }
   if ui.is_pressed(:char('r')) { app.reset() }
   if ui.is_pressed(:char('?'), help: "help") { app.open_help() }
-  number_keys(edit app)
+  for char in "-0123456789".chars {
+    if ui.is_pressed(:char(char)) { app.type_char(char) }
+  }
 }
 
 fn walking_keys(edit app: App, stage: Stage) {
@@ -79,13 +81,14 @@ fn walking_keys(edit app: App, stage: Stage) {
 fn typing_keys(edit app: App) {
   if ui.is_pressed(:enter, help: "propose it") { app.enter_versine() }
   if ui.is_pressed(:backspace) { app.erase_char() }
-  number_keys(edit app)
-}
 
-fn number_keys(edit app: App) {
-  for char in "-0123456789".chars {
-    if ui.is_pressed(:char(char)) { app.type_char(char) }
-  }
+  // A character that can't be in a number is kept too, or 12.5 would become 125. q still quits.
+  ui.on_event(event => {
+    :key(:char(char), :plain) = event else return false
+    if char == 'q' { return false }
+    app.type_char(char)
+    true
+  })
 }
 
 fn commentary(app: App) -> Text {

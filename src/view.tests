@@ -123,6 +123,13 @@ test "whatever she types for a versine means what it would in a survey" (strokes
   expect screen_after("{typed}\r", plan_of([0], [0])).contains("\nTotal 0 {in_survey} ")
 }
 
+test "q quits, whatever she's in the middle of" {
+  var app = App.new(kinked()), session = ui.Session.new((80, 24))
+  session.send_keys("{each("", "1", " ", "as", "w", "?")}q")
+  _ = render(edit session, edit app)
+  expect session.has_quit()
+}
+
 test "a reset can be undone" {
   expect screen_after("7\rr").contains("\nTotal 32 32 0")
   expect screen_after("7\rrru").contains("\nTotal 32 39 7")
