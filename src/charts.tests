@@ -1,3 +1,5 @@
+import ./worksheet { max_shift }
+
 fn versines_picture(size: (Int, Int), versines: [Versine], selected: Size) -> List<Text> {
   var frame = Frame.new(size)
   draw_versines(edit frame, versines, Scale { low: 0, high: 16 }, selected)
@@ -25,4 +27,10 @@ test "a shift is drawn on its own side of the old track, however small it is" {
   expect shift_picture(-6, 6) == " ╺━│"
   expect shift_picture(-900, 900) == "━━━│"
   expect shift_picture(2, 900) == "   │╸"
+}
+
+test "the largest shift can be drawn on a very wide screen" {
+  var frame = Frame.new((601, 1))
+  draw_shift(edit frame, max_shift, max_shift, styles.plain)
+  expect frame.text().trim() == "│" + "━".repeat(300)
 }
