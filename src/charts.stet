@@ -54,7 +54,9 @@ pub fn draw_shift(edit frame: Frame, shift: Int, largest: Int, style: Style) {
   reach = (frame.columns - 1) / 2
   if reach <= 0 { return }
 
-  halves = (shift.abs() * 2 * reach).ceil_div(max(largest, 4 * reach))
+  halves = shift.abs().mul_div(2 * reach, max(largest, 4 * reach), :ceiling)
+    else panic("no shift is beyond the largest")
+
   bar = "━".repeat(halves / 2)
   frame.put(reach, 0, "│", styles.muted)
   if shift > 0 {
