@@ -200,6 +200,11 @@ test "the walkthrough hides the cells that it hasn't reached" {
   expect screen_after("aw{right}{left}") == screen_after("aw")
 }
 
+test "a name of two lines doesn't hide the walkthrough's sum" {
+  plan = survey_file.parse("station,versine,proposed\n\"14\nBridge\",4,7")
+  expect screen_after("w", plan).contains("\nStation 14 Bridge: 7 - 4 = 3\n")
+}
+
 test "the walkthrough ends after the last shift" {
   expect screen_after("aw" + " ".repeat(23)).contains("Station 5: 2 ×")
   expect screen_after("aw" + " ".repeat(24)).contains("That's the whole worksheet.")
