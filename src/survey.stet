@@ -16,7 +16,10 @@ pub type Limit = bridge | room(inward: Distance?, outward: Distance?)
 
 pub const unlimited: Limit = :room(none, none)
 
-pub data Station { name: Text, measured: Versine, limit: Limit = unlimited }
+// Names go into sentences, which have only a few rows of the screen.
+pub type Name = Text where not it.has('\n')
+
+pub data Station { name: Name, measured: Versine, limit: Limit = unlimited }
 
 // This is `allows` for proofs, whose numbers can be of any size.
 pub spec fn Limit.covers(self, shift: Int) -> Bool {
