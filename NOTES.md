@@ -24,6 +24,7 @@
 - A survey with an unknown column is refused, since it may be a misspelled `limit`.
 - In a survey whose only column is `versine`, a blank line above a station is refused, since it's a
   missing versine. Other blank lines are skipped.
+- In a station's name, a line break or a run of spaces is read as one space.
 - A typed versine is read as it would be in a survey, so 12.5 is refused.
 - A station's second sum adds up the first sums before it. Both sums must be 0 at the last station.
 - Shifts are always even, so a limit of 5 mm allows 4.

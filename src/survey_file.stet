@@ -54,7 +54,7 @@ fn invalid(reader: csv.Reader, reason: Str) -> Invalid { Invalid { line: reader.
 fn cell(reader: csv.Reader, column: Str) -> Text { unicode.trim(reader.get(column) else "") }
 
 fn read_station(reader: csv.Reader, position: Size) -> Station {
-  name = cell(reader, "station")
+  name = unicode.words(cell(reader, "station")).join(" ")
   limit = parse_limit(cell(reader, "limit").lower_ascii())
     else fail invalid(reader, `expected a limit such as "50", "in 10 out 40" or "bridge"`)
 
