@@ -46,6 +46,20 @@ test "a long curve scrolls, and its large numbers are shown in full" {
   expect screen_after(end, plan).contains("\n99 -9999 9999 19998 1999800 98990100 197980200")
 }
 
+// A flat curve whose stations are named by a prefix, and then 400, 410 and 420.
+fn named(prefix: Str) -> Plan {
+  rows = [400, 410, 420].map(meters => "{prefix}{meters},9,bridge")
+  survey_file.parse("station,versine,limit\n{rows.join("\n")}")
+}
+
+test "long names don't hide the side that a move shifts the track to" {
+  expect screen_after(" {down} s", named("Up Main km 123+")).contains("inward.")
+}
+
+test "long names that begin alike can be told apart" {
+  expect screen_after("", named("Up Main km 123+")).contains("\nUp Main km 123+410 9 9 ")
+}
+
 test "the arrows choose a station" {
   expect ui.highlighted_text(frame_after(down + down)).trim().starts_with("2 ")
 }
