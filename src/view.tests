@@ -60,6 +60,23 @@ test "long names that begin alike can be told apart" {
   expect screen_after("", named("Up Main km 123+")).contains("\nUp Main km 123+410 9 9 ")
 }
 
+type PrefixWidth = Int where 0 <= it <= 70
+type ScreenWidth = Int where 80 <= it <= 200
+
+test "a name hides no number or sentence, and is whole if there's room" (
+  width: PrefixWidth,
+  columns: ScreenWidth,
+) {
+  prefix = "x".repeat(width)
+  var app = App.new(named(prefix)), session = ui.Session.new((columns, 24))
+  for key in [" ", down, " ", "s", escape, "w", escape, "7", "\r"] {
+    screen = press(edit session, edit app, key).join(" ")
+    expect screen.contains(commentary(app).words().list().join(" "))
+    expect screen.count(" bridge") == 3  // The limit is beyond all the numbers.
+    if width + 60 <= columns { expect screen.contains("{prefix}420 9 9 ") }
+  }
+}
+
 test "the arrows choose a station" {
   expect ui.highlighted_text(frame_after(down + down)).trim().starts_with("2 ")
 }
