@@ -25,6 +25,8 @@
 - In a survey whose only column is `versine`, a blank line above a station is refused, since it's a
   missing versine. Other blank lines are skipped.
 - In a station's name, a line break or a run of spaces is read as one space.
+- If the numbers wouldn't fit beside a name, its row leaves out the name's middle. Sentences and the
+  printed worksheet have it in full.
 - A typed versine is read as it would be in a survey, so 12.5 is refused.
 - A station's second sum adds up the first sums before it. Both sums must be 0 at the last station.
 - Shifts are always even, so a limit of 5 mm allows 4.

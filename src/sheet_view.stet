@@ -9,17 +9,18 @@ import ./styles
 import ./survey_file { limit_text }
 import ./walkthrough { Role, Step }
 
-// A longer name is cut short, so that it can't push the numbers off the screen.
-const max_name_width = 12
+// A longer name is cut short if it would push the numbers or the bars off the screen.
+const short_name_width = 12
+const min_bar_width = 6
 
 // A column grows to fit its numbers, and the bars are scaled to the largest shift.
 data Widths { name: Size, numbers: List<Size>, limit: Size, effect: Size, largest_shift: Int }
 
 // Returns the station that's selected now.
-pub fn show(app: App, sheet: Sheet) -> Size {
+pub fn show(app: App, sheet: Sheet, columns: Size) -> Size {
   preview = app.preview()
   effect = preview else app.last_effect
-  widths = measure(sheet, effect)
+  widths = measure(sheet, effect, columns)
   header(widths, if preview is none { "Moved" } else { "Next" })
   selected = ui.list(
     "stations",
@@ -33,7 +34,7 @@ pub fn show(app: App, sheet: Sheet) -> Size {
 
 fn has_total(column: Column) -> Bool { column is :measured | :proposed | :difference }
 
-fn measure(sheet: Sheet, effect: [Int]) -> Widths {
+fn measure(sheet: Sheet, effect: [Int], columns: Size) -> Widths {
   var name = "Station".size, limit = "Limit".size
   for station in sheet.plan.stations {
     name = max(name, unicode.display_width(station.name))
@@ -49,7 +50,11 @@ fn measure(sheet: Sheet, effect: [Int]) -> Widths {
   // An effect always has a sign, so it's as wide as a negative number.
   effect_width = number_width("Moved", effect.map(moved => -moved.abs()))
   largest_shift = sheet.column(:shift).map(shift => shift.abs()).max() else 0
-  Widths { name: min(name, max_name_width), numbers, limit, effect: effect_width, largest_shift }
+
+  // Each of these has a gap before it, and the limit has its flag too.
+  beside_name = (numbers + [effect_width, limit + 2, min_bar_width]).sum(width => width + 1)
+  name = min(name, max(columns - beside_name, short_name_width))
+  Widths { name, numbers, limit, effect: effect_width, largest_shift }
 }
 
 fn number_width(title: Str, values: [Int]) -> Size {
@@ -78,7 +83,7 @@ fn station_line(sheet: Sheet, widths: Widths, at: Size, moved: Int, step: Step?)
   has_shift = role(step, :shift, at) is not :blank
   is_over = has_shift and sheet.is_over_limit(at)
   ui.row(gap: 1, () => {
-    cell(station.name, widths.name)
+    cell(shortened(station.name, widths.name), widths.name)
     for column in Column.all {
       (number, width) = ("{sheet.cell(column, at)}", widths.numbers[Int(column)])
       match role(step, column, at) {
@@ -105,6 +110,12 @@ fn station_line(sheet: Sheet, widths: Widths, at: Size, moved: Int, step: Step?)
       })
     }
   })
+}
+
+// This keeps both ends, since the distance that tells stations apart may come first or last.
+fn shortened(name: Str, width: Size) -> Text {
+  if unicode.display_width(name) <= width { return name }
+  unicode.truncate(name, width / 2, "") + unicode.truncate_start(name, width - width / 2)
 }
 
 // Outside the walkthrough, every cell is filled in.

@@ -14,16 +14,18 @@ import ./walkthrough { Stage, Step }
 // With less room than this, the worksheet gets it all.
 const min_rows_for_diagrams = 14
 
+const max_commentary_rows = 7
+
 // This runs several times for each key, so the plan may only change inside a key's handler.
 pub fn show(edit app: App) {
   title_line(app.plan)
-  ui.with_size((_, rows) => {
+  ui.with_size((columns, rows) => {
     if rows >= min_rows_for_diagrams { charts.versine_diagrams(app.plan, app.selected, rows / 4) }
-    app.select(sheet_view.show(app, Sheet(app.plan)))
+    app.select(sheet_view.show(app, Sheet(app.plan), columns))
   })
 
   check_line(app.plan)
-  ui.column(height: :fixed(2), () => ui.text(commentary(app)))
+  commentary_lines(app)
   handle_keys(edit app)
   ui.key_help()
 }
@@ -88,6 +90,14 @@ fn typing_keys(edit app: App) {
     if char == 'q' { return false }
     app.type_char(char)
     true
+  })
+}
+
+// Two rows are always kept, so that the worksheet only gives way for long names or a narrow screen.
+fn commentary_lines(app: App) {
+  ui.row(height: :at_most(max_commentary_rows), () => {
+    ui.column(width: :fixed(0), height: :fixed(2), () => {})
+    ui.text(commentary(app), width: :fill)
   })
 }
 

@@ -58,6 +58,8 @@ test "long names don't hide the side that a move shifts the track to" {
 
 test "long names that begin alike can be told apart" {
   expect screen_after("", named("Up Main km 123+")).contains("\nUp Main km 123+410 9 9 ")
+  expect screen_after("", named("North Junction Up Main km 123+"))
+    .contains("\nNorth Juncti…n km 123+410 9 9 ")
 }
 
 type PrefixWidth = Int where 0 <= it <= 70
