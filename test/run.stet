@@ -65,6 +65,11 @@ fn main() {
     ("s", "to go"),
   ])
 
+  // One mistyped versine makes this search take many minutes, and q mustn't wait for it.
+  play("versine,proposed\n" + "44,\n57,\n".repeat(500) + "50,9999\n" + "44,\n0,\n".repeat(1000), [
+    ("s", "escape back"),
+  ])
+
   // The largest sums that a survey can have.
   play("versine,proposed\n" + "-9999,9999\n".repeat(1_000_000), [
     ("", "Sum 2 ends at 9998990001000000"),
