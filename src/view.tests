@@ -1,4 +1,5 @@
 // A Session runs the view with no terminal.
+import tasks
 import extra/tui { Frame, Style }
 import ./by_hand
 import ./samples { Samples, SmallVersine, plan_from, plan_of }
@@ -223,6 +224,31 @@ test "the station that a suggestion is about is selected" {
 test "following the suggestions frees the bridge, and keeps the curve smoother" {
   screen = screen_after("as" + "\r".repeat(10))
   expect screen.contains("curve ACCEPTED\n") and screen.contains("rejoins the old track")
+}
+
+type LongSize = Int where 300 <= it <= 1000
+
+// With no limits, a slip takes many rounds to spread over a long curve.
+fn slipped(size: Size, at: Size, slip: survey.Versine) -> Plan {
+  measured = List.filled_by(size, station => survey.Versine(min(10 * station, 50)))
+  var plan = plan_of(measured, measured)
+  plan.propose(at, slip)
+  plan
+}
+
+test "no key keeps her waiting on a long curve" (size: LongSize, at: u16, slip: survey.Versine) {
+  set_time_limit(120s)
+  plan = slipped(size, at % size, slip)
+  var app = App.new(plan), session = ui.Session.new((80, 24))
+  _ = render(edit session, edit app)
+  for event in session.active_events() {
+    // A test counts this time in steps, so it's the same on any machine.
+    tasks.isolated(limits: tasks.Limits { cpu: :total(2s) }, () => {
+      var trial = App.new(plan), screen = ui.Session.new((80, 24))
+      screen.send_event(event)
+      _ = render(edit screen, edit trial)
+    })
+  }
 }
 
 test "the walkthrough hides the cells that it hasn't reached" {
