@@ -33,6 +33,7 @@
 - Roughness adds up how much the step between neighboring versines changes. A plan is smoother if
   its roughness is less than the survey's.
 - Suggestions only repair a proposal. They don't smooth a plan that's already accepted.
+- While a long search runs, Enter does nothing, since there's no suggestion to follow yet.
 - If the proposed total is wrong, the first suggestions add or remove single millimeters.
 - Suggestions keep each versine between the lowest and the highest that's measured or proposed.
 - The exit code is 0 after `q`, whether or not the plan is accepted. It's 1 for a bad survey or no

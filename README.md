@@ -67,5 +67,7 @@ at the numbers and sentences that are handed to the screen. These are only teste
   They may not end at the closest plan. They're followed to the end on generated curves of 30 to 200
   stations, with bridges and tight limits.
 
-The screen waits while the first suggestion is found. That typically takes under a second for 200
-stations, and some seconds for thousands. For hundreds of thousands, expect minutes and gigabytes.
+Finding the first suggestion typically takes under a second for 200 stations. For 1,000 with few
+limits and a versine that's far out, it can take half a minute, and it grows faster than the curve
+does. Escape gives it up. Meanwhile a key waits about a second for each 10,000 stations, and the
+search needs 70 MB for as many.

@@ -1,7 +1,7 @@
 // The trainee's session, and what she can do in it. This module knows nothing about keys or the
 // screen.
 import ./change { Change, effect }
-import ./closing
+import ./closing { Progress }
 import ./plan { OutOfRange, Plan }
 import ./smoothing
 import ./suggestion
@@ -16,6 +16,7 @@ pub type Mode =
   | browsing
   | carrying(from: Size)  // The millimeter stays in the plan until it's put down.
   | typing(at: Size, typed: Text)
+  | searching(Progress)
   | suggesting(goal: Plan)
   | walking(Stage)
   | reading_help
@@ -36,6 +37,7 @@ pub type App {
   claim if @last_move is some(change) { change is :move(_, _) and change.fits(@plan) }
   claim match @mode {
     :carrying(at) | :typing(at, _) => at < @plan.size()
+    :searching(progress) => progress.best.stations == @plan.stations
     :suggesting(goal) => goal.stations == @plan.stations and goal.is_accepted()
     else => true
   }
@@ -154,12 +156,33 @@ spec fn App.is_guided(self) -> Bool {
 }
 
 pub fn App.suggest(edit self) {
-  claim @plan == old @plan and @is_guided()
+  claim @plan == old @plan and (@is_guided() or @mode is :searching(_))
   claim never panics
   claim terminates
 
-  @mode = :suggesting(closing.accepted_plan_near(@plan))
-  @show_suggestion()
+  @mode = :searching(Progress.new(@plan))
+  @keep_searching()
+}
+
+pub fn App.keep_searching(edit self) {
+  claim @plan == old @plan
+  claim never panics
+  claim terminates
+
+  // The search only ends with something to offer, and it can't go on for ever.
+  claim if old @mode is :searching(before) {
+    @is_guided() or (@mode is :searching(now) and now.work_left() < before.work_left())
+  }
+
+  :searching(before) = @mode else return
+  var progress = before
+  progress.take_turn()
+  if progress.is_finished() {
+    @mode = :suggesting(progress.best)
+    @show_suggestion()
+  } else {
+    @mode = :searching(progress)
+  }
 }
 
 // The goal is kept, since a new search after each change might pick another, and go round in

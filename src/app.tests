@@ -4,6 +4,7 @@ import ./samples { RealSize, Samples, plan_from, real_curve }
 test "suggestions reach an accepted plan in no more steps than they promised" (samples: Samples) {
   var app = App.new(plan_from(samples))
   app.suggest()
+  while app.mode is :searching(_) { app.keep_searching() }
   promised = if app.mode is :suggesting(goal) {
     suggestion.changes_left(app.plan.proposed, goal.proposed)
   } else {
@@ -23,6 +24,7 @@ fn suggestions_left(app: App) -> Int {
 fn follow_to_the_end(start: Plan) {
   var app = App.new(start), followed = 0
   app.suggest()
+  while app.mode is :searching(_) { app.keep_searching() }
   promised = suggestions_left(app)
   while app.mode is :suggesting(_) {
     expect suggestions_left(app) == promised - followed

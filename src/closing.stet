@@ -81,13 +81,17 @@ fn Cost.plus(self, departure: Gap, step: Gap) -> Cost {
 // search doesn't close a curve by bending its ends the wrong way.
 data Search { wanted: List<Versine>, lowest: Versine, highest: Versine }
 
-pub fn accepted_plan_near(proposal: Plan) -> Plan {
-  claim result.is_accepted() and result.stations == proposal.stations
-  claim if proposal.is_accepted() { result == proposal }
-  claim never panics
-  claim terminates
+// How far a search has got. A long one is done a turn at a time, so that keys are read in between.
+pub type Progress { search: Search, pub readonly best: Plan, stride: Stride }
+  claim @best.is_accepted() and @search.suits(@best)
 
-  if proposal.is_accepted() { return proposal }
+// A turn's rounds cover about this many stations in all, which takes a few tenths of a second.
+const stations_per_turn = 1000
+
+pub fn Progress.new(proposal: Plan) -> Progress {
+  claim result.best.stations == proposal.stations
+  claim if proposal.is_accepted() { result.is_finished() and result.best == proposal }
+  claim never panics
 
   versines = (proposal.measured() + proposal.proposed).sorted()
   search = Search {
@@ -96,23 +100,48 @@ pub fn accepted_plan_near(proposal: Plan) -> Plan {
     highest: versines[versines.size - 1],
   }
 
-  var best = proposal.with_proposed(proposal.measured())
-  proof leaving_the_track_alone_is_accepted(best)
-  var stride = Stride((search.highest - search.lowest).ceil_div(2))
-  while stride > 0 {
-    // Every plan on the way is accepted, and each round lowers the cost or else the stride.
-    invariant best.is_accepted() and best.stations == proposal.stations
-    decreases (stride, search.cost(best.proposed).departure, search.cost(best.proposed).steps)
+  if proposal.is_accepted() { return Progress { search, best: proposal, stride: 0 } }
 
-    nudged = search.round(best, stride)
-    if search.cost(nudged.proposed) < search.cost(best.proposed) {
-      best = nudged
-    } else {
-      stride /= 2
-    }
+  best = proposal.with_proposed(proposal.measured())
+  proof leaving_the_track_alone_is_accepted(best)
+  Progress { search, best, stride: Stride((search.highest - search.lowest).ceil_div(2)) }
+}
+
+pub fn Progress.is_finished(self) -> Bool { @stride == 0 }
+
+// No part of this is ever negative, so it can't go down for ever.
+pub spec fn Progress.work_left(self) -> (Int, Int, Int) {
+  cost = @search.cost(@best.proposed)
+  (@stride, max(cost.departure, 0), max(cost.steps, 0))
+}
+
+pub fn Progress.take_turn(edit self) {
+  claim @best.stations == (old @best).stations
+  claim if (old self).is_finished() {
+    @is_finished()
+  } else {
+    @work_left() < (old self).work_left()
   }
 
-  best
+  claim never panics
+  claim terminates
+
+  for done in 0..stations_per_turn.ceil_div(@best.size()) {
+    invariant @best.stations == (old @best).stations
+    invariant if done == 0 {
+      identical(self, old self)
+    } else {
+      not (old self).is_finished() and @work_left() < (old self).work_left()
+    }
+
+    if @is_finished() { return }
+    nudged = @search.round(@best, @stride)
+    if @search.cost(nudged.proposed) < @search.cost(@best.proposed) {
+      @best = nudged
+    } else {
+      @stride /= 2
+    }
+  }
 }
 
 fn Search.cost(self, versines: [Versine]) -> Cost {

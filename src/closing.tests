@@ -1,5 +1,11 @@
 import ./samples { RealSize, Samples, plan_from, plan_of, real_curve }
 
+fn accepted_plan_near(proposal: Plan) -> Plan {
+  var progress = Progress.new(proposal)
+  while not progress.is_finished() { progress.take_turn() }
+  progress.best
+}
+
 test "an accepted plan is left as it is" {
   expect accepted_plan_near(plan_of([0, 12, 0], [3, 6, 3])).proposed == [3, 6, 3]
 }

@@ -35,6 +35,7 @@ fn handle_keys(edit app: App) {
     :browsing => browsing_keys(edit app)
     :carrying(_) => if ui.is_pressed(:char(' '), help: "put it down") { app.put_down() }
     :typing(_, _) => typing_keys(edit app)
+    :searching(_) => if ui.every("search", 1ms) { app.keep_searching() }
     :suggesting(_) => if ui.is_pressed(:enter, help: "follow it") { app.follow() }
     :walking(stage) => walking_keys(edit app, stage)
     :reading_help => help_dialog(edit app)
@@ -107,6 +108,7 @@ fn commentary(app: App) -> Text {
     :browsing | :reading_help => app.message
     :typing(at, typed) => "Station {app.plan.stations[at].name}: {typed}_  {next else ""}"
     :walking(stage) => Step { stage, at: app.selected }.explain(Sheet(app.plan))
+    :searching(_) => "Looking for an accepted plan that's close to your proposal…"
     :suggesting(goal) => {
       left = suggestion.changes_left(app.plan.proposed, goal.proposed)
       "{left.with_noun("suggestion", "suggestions")} to go. {next else ""}"

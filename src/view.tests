@@ -251,6 +251,20 @@ test "no key keeps her waiting on a long curve" (size: LongSize, at: u16, slip: 
   }
 }
 
+test "a long search goes on by itself, and Escape gives it up" {
+  plan = slipped(200, 50, 500)
+  expect screen_after("s\r{escape}", plan) == screen_after("", plan)
+
+  var app = App.new(plan), session = ui.Session.new((80, 24))
+  expect press(edit session, edit app, "s").join(" ").contains("Looking for")
+  while app.mode is :searching(_) {
+    session.advance(1ms)
+    _ = render(edit session, edit app)
+  }
+
+  expect render(edit session, edit app).text().contains("suggestions to go")
+}
+
 test "the walkthrough hides the cells that it hasn't reached" {
   screen = screen_after("aw{right} ")
   expect screen.contains("\n1 4 6 2 3 · ·") and screen.contains("\n2 16 10 -6 · · ·")
