@@ -38,7 +38,9 @@ A positive shift is inward, toward the center of a curve whose versines are posi
 ## What's checked
 Proved, for every survey:
 - Moving a millimeter changes just its two stations' versines, and keeps the total. It's refused
-  only if a versine would pass 9999 mm either way. Averaging keeps the total too.
+  only if a versine would pass 9999 mm either way.
+- Averaging keeps the total too, and puts each versine within 1 mm of the 1-2-1 average of it and
+  its neighbors. A reset brings back the measured versines.
 - Each shift is twice the second running sum of the differences.
 - A plan is accepted exactly when both sums end at zero and every shift is within its limit. The
   verdict has both sums' ends, and the exact number of stations that are over their limits.
@@ -62,7 +64,7 @@ at the numbers and sentences that are handed to the screen. These are only teste
 - Which action each key calls, and which stations and versine it means.
 - All that's drawn or printed, including the walkthrough. The worksheet and the three checks on the
   screen are compared with a separate working by hand, after generated moves, entries and undos.
-- That averaging smooths a curve.
+- That averaging smooths a rough curve. It can make one that's already smooth a little rougher.
 - That the suggestions end close to your proposal, with no versine beyond the highest or the lowest.
   They may not end at the closest plan. They're followed to the end on generated curves of 30 to 200
   stations, with bridges and tight limits.

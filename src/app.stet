@@ -247,6 +247,7 @@ fn App.go_to(edit self, step: Step) {
 }
 
 pub fn App.average(edit self) {
+  claim @plan.proposed == smoothing.averaged((old @plan).proposed)
   claim @plan.proposed.sum() == (old @plan).proposed.sum()
 
   @commit(
@@ -256,6 +257,8 @@ pub fn App.average(edit self) {
 }
 
 pub fn App.reset(edit self) {
+  claim @plan.proposed == @plan.measured()
+
   @commit(@plan.with_proposed(@plan.measured()), "The proposal is back to the measured versines.")
 }
 

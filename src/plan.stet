@@ -10,11 +10,16 @@ pub data OutOfRange {}
 
 pub fn Plan.new(take stations: List<Station>, take proposed: List<Versine>) -> Plan {
   require 1 <= stations.size <= max_stations and proposed.size == stations.size
+  claim result.stations.value == old stations and result.proposed == old proposed
 
   Plan { stations: Frozen.of(stations), proposed }
 }
 
-pub fn Plan.size(self) -> Size { @stations.size }
+pub fn Plan.size(self) -> Size {
+  claim result == @proposed.size
+
+  @stations.size
+}
 
 pub fn Plan.measured(self) -> List<Versine> {
   claim result.size == @size() and every at, station in @stations { result[at] == station.measured }
