@@ -278,6 +278,11 @@ fn App.make(edit self, change: Change) {
   proved require change.fits(@plan)
   claim @has_made(change, old @plan)
   claim if change.applied_to(old @plan) returns _ { @message == change.describe(old @plan) }
+  claim if change is :move(_, _) and change.applied_to(old @plan) returns _ {
+    @last_move == change
+  } else {
+    @last_move == old @last_move
+  }
 
   after = change.applied_to(@plan) catch OutOfRange(_) {
     @message = out_of_range

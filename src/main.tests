@@ -58,6 +58,16 @@ test "the worksheet that's printed has the trainee's changes, even after Ctrl-C"
   expect Stdout.out.ends_with("\nACCEPTED\n")
 }
 
+test "the worksheet is printed after SIGTERM too, with its stations' names" {
+  run_as_written()
+  Env.arguments = ["curve.csv"]
+  Fs.files["curve.csv"] = copy "station,versine\nA,0\nB,12\nC,0\n".bytes
+  Stdin.after(1s, "a")
+  Signals.after(2s, :term)
+  _ = main()
+  expect Stdout.out.contains("\n      B    12     6    -6     -3      3      6\n")
+}
+
 test "a bad command line is refused" {
   Env.arguments = ["one.csv", "two.csv"]
   expect main() == 2

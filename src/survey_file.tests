@@ -1,3 +1,5 @@
+import ./samples { RealSize, real_curve }
+
 fn refusal(text: Str) -> Text {
   _ = parse(text) catch e { return "{e.line}: {e.reason}" }
   "accepted"
@@ -16,6 +18,16 @@ test "a spreadsheet's export is read, whatever its order, case and spacing" {
   expect plan.stations[0] == Station { name: "A", measured: 4, limit: :bridge }
   expect plan.stations[1] == Station { name: "B, 2", measured: 5, limit: :room(2, 9) }
   expect plan.proposed == [4, 6]
+}
+
+test "a real curve reads back with every station and limit" (size: RealSize, seed: u64) {
+  plan = real_curve(size, seed)
+  var text = "station,versine,limit,proposed\n"
+  for at, station in plan.stations {
+    text += "{station.name},{station.measured},{limit_text(station.limit)},{plan.proposed[at]}\n"
+  }
+
+  expect parse(text) == plan
 }
 
 test "a bad versine is refused, with its line" {

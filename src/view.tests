@@ -210,6 +210,18 @@ test "only what's met is green" {
   expect style_of(frame_after(""), "ACCEPTED") == styles.good
 }
 
+test "a shift's bar points to the side that the heading gives" {
+  screen = screen_after("", plan_of([0, 0, 0], [2, -6, 4]))
+  expect screen.contains("← out in →\n")
+  expect screen.contains(" 2 4 │━\n") and screen.contains(" -2 -4 ━│\n")
+}
+
+test "the walkthrough marks the cells that it uses, and the one that it fills" {
+  frame = frame_after("w", plan_of([111], [333]))
+  expect style_of(frame, each("111", "333"))?.color == styles.operand.color
+  expect style_of(frame, "222")?.color == styles.accent.color
+}
+
 test "a suggestion is shown before it's followed" {
   expect screen_after("1\rs").contains("1 suggestion to go. Next: 0 mm in place of 1 at station 0")
   expect screen_after("1\rs{escape}").contains("\nTotal 32 33 1")
