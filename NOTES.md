@@ -6,7 +6,16 @@
 - Can a fixed point force the track to move away from it? Here it can't: a limit says how far a
   station may move each way, and staying put is always allowed.
 - Should a plan be saved? SPEC.md only speaks of loading, so no file is written. The worksheet is
-  printed when the program ends.
+  printed when the program ends. It can't be redirected to a file or loaded again, and `q` quits
+  without asking, even while a number is being typed.
+- Does a survey begin and end on straight track? That isn't assumed, so roughness leaves out the step
+  onto the old track, and the same versine at every station counts as perfectly smooth. Each
+  averaging also lifts the end versines: the practice curve's first goes from 0 to 9 in eleven
+  presses. If it does, both should count a versine of 0 beyond each end.
+- What are "in" and "out" where the versines are negative, as on a reverse curve? Here they keep to
+  one side of the track, so "in" is then away from the center. They could be "left" and "right".
+- How long can a real survey be? Suggestions are quick for hundreds of stations, but can take minutes
+  for thousands, and need some 7 GB for the million that's allowed. A lower limit would rule that out.
 
 ## Rules that must always hold
 1. Moving a millimeter between stations never changes my versine total, or any other station.
@@ -29,6 +38,7 @@
   printed worksheet have it in full.
 - A typed versine is read as it would be in a survey, so 12.5 is refused.
 - A station's second sum adds up the first sums before it. Both sums must be 0 at the last station.
+- A limit that names one side, such as `in 10`, leaves the other side unlimited.
 - Shifts are always even, so a limit of 5 mm allows 4.
 - Roughness adds up how much the step between neighboring versines changes. A plan is smoother if
   its roughness is less than the survey's.

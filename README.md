@@ -62,6 +62,7 @@ The proofs start from the survey as it was read, and from the actions that the k
 at the numbers and sentences that are handed to the screen. These are only tested:
 - Reading a file into rows, cells and words.
 - Which action each key calls, and which stations and versine it means.
+- That the screen keeps a long search going, and reads keys meanwhile.
 - All that's drawn or printed, including the walkthrough. The worksheet and the three checks on the
   screen are compared with a separate working by hand, after generated moves, entries and undos.
 - That averaging smooths a rough curve. It can make one that's already smooth a little rougher.
