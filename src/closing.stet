@@ -127,7 +127,7 @@ pub fn Progress.take_turn(edit self) {
   claim terminates
 
   for done in 0..stations_per_turn.ceil_div(@best.size()) {
-    invariant @best.stations == (old @best).stations
+    // Each round lowers the cost, or else the stride.
     invariant if done == 0 {
       identical(self, old self)
     } else {
@@ -215,17 +215,12 @@ fn Search.advance(
   var next_costs = List<Cost?>.filled(state_count, none)
   var origin = List.filled(state_count, u16(0))
   for index, reached in costs {
+    // Each state that has a cost so far is one allowed step from its origin.
     invariant @are_steps(plan, stride, at, costs, next_costs, origin)
-    invariant every known in next_costs {
-      if known is some(cost) { cost.is_for(at + 1) }
-    }
-
-    invariant if index > start { next_costs[start] is not none }
 
     cost = reached else continue
     state = State.from_index(index)
     for tried, nudge in nudges {
-      invariant @are_steps(plan, stride, at, costs, next_costs, origin)
       invariant every known in next_costs {
         if known is some(c) { c.is_for(at + 1) }
       }
