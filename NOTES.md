@@ -1,21 +1,7 @@
 # Notes
 
 ## Open questions about the spec
-- Must a plan be smoother to be accepted? SPEC.md names only the sums and the limits, so a plan that
-  leaves the track alone is accepted. The verdict then says that it's no smoother.
-- Can a fixed point force the track to move away from it? Here it can't: a limit says how far a
-  station may move each way, and staying put is always allowed.
-- Should a plan be saved? SPEC.md only speaks of loading, so no file is written. The worksheet is
-  printed when the program ends. It can't be redirected to a file or loaded again, and `q` quits
-  without asking, even while a number is being typed.
-- Does a survey begin and end on straight track? That isn't assumed, so roughness leaves out the step
-  onto the old track, and the same versine at every station counts as perfectly smooth. Each
-  averaging also lifts the end versines: the practice curve's first goes from 0 to 9 in eleven
-  presses. If it does, both should count a versine of 0 beyond each end.
-- What are "in" and "out" where the versines are negative, as on a reverse curve? Here they keep to
-  one side of the track, so "in" is then away from the center. They could be "left" and "right".
-- How long can a real survey be? Suggestions are quick for hundreds of stations, but can take minutes
-  for thousands, and need some 7 GB for the million that's allowed. A lower limit would rule that out.
+None.
 
 ## Rules that must always hold
 1. Moving a millimeter between stations never changes my versine total, or any other station.
@@ -26,10 +12,13 @@
    proposed, and leaves the old track at both ends where it is.
 5. If I keep following the suggested moves, I end up with an accepted plan.
 6. Nothing that I do changes my measurements, and I can undo any change to my proposal.
+7. My plan is called plain ACCEPTED exactly when it's accepted and less rough than my survey, with
+   both joins counted.
+8. Roughness never decides whether my plan is accepted.
 
 ## Other rules
-- A versine is from -9999 to 9999 mm, and a survey has 1 to 1,000,000 stations, so that the sums
-  can't overflow.
+- A versine is from -9999 to 9999 mm, so that the sums can't overflow.
+- A survey has 1 to 2,000 stations. A longer one is refused at the line of its 2,001st station.
 - A survey with an unknown column is refused, since it may be a misspelled `limit`.
 - In a survey whose only column is `versine`, a blank line above a station is refused, since it's a
   missing versine. Other blank lines are skipped.
@@ -40,11 +29,16 @@
 - A station's second sum adds up the first sums before it. Both sums must be 0 at the last station.
 - A limit that names one side, such as `in 10`, leaves the other side unlimited.
 - Shifts are always even, so a limit of 5 mm allows 4.
-- Roughness adds up how much the step between neighboring versines changes. A plan is smoother if
-  its roughness is less than the survey's.
+- A limit never forces the track to move, since staying put is always allowed.
+- "In" and "out" each keep to one side of the track. Inward is toward the center where versines are
+  positive, and away from it where they're negative. The help page says so, and fits 80 by 24.
+- Roughness adds up how much the step between neighboring versines changes, with two stations of old
+  track beyond each end. Those have the versine that was measured at that end, whatever is proposed.
+  They're never shown, and are in no total, sum or shift.
 - Suggestions only repair a proposal. They don't smooth a plan that's already accepted.
 - While a long search runs, Enter does nothing, since there's no suggestion to follow yet.
 - If the proposed total is wrong, the first suggestions add or remove single millimeters.
 - Suggestions keep each versine between the lowest and the highest that's measured or proposed.
+- `q` quits without asking, even while a number is being typed.
 - The exit code is 0 after `q`, whether or not the plan is accepted. It's 1 for a bad survey or no
   terminal, 2 for a bad command line, and 130 after Ctrl-C.
