@@ -32,9 +32,6 @@ None.
 - A limit never forces the track to move, since staying put is always allowed.
 - "In" and "out" each keep to one side of the track. Inward is toward the center where versines are
   positive, and away from it where they're negative. The help page says so, and fits 80 by 24.
-- Roughness adds up how much the step between neighboring versines changes, with two stations of old
-  track beyond each end. Those have the versine that was measured at that end, whatever is proposed.
-  They're never shown, and are in no total, sum or shift.
 - Suggestions only repair a proposal. They don't smooth a plan that's already accepted.
 - While a long search runs, Enter does nothing, since there's no suggestion to follow yet.
 - If the proposed total is wrong, the first suggestions add or remove single millimeters.

@@ -35,6 +35,22 @@ A survey is a CSV file with a row for each station, in order. Lengths are whole 
 
 A positive shift is inward, toward the center of a curve whose versines are positive.
 
+## Roughness
+Roughness adds up how much the step between neighboring versines changes, including at the joins
+with the old track. That's taken to go on beyond each end with the versine that was *measured*
+there. So two stations with the first measured versine go before the list, and two with the last go
+after it, whatever you propose for the ends. They're never shown, and are in no total, sum or shift.
+
+If you measured 0 10 20 30 40, the list is 0 0 0 10 20 30 40 40 40. Its step changes by 10 where the
+transition begins, and by 10 where it ends, so its roughness is 20.
+
+An accepted plan is called ACCEPTED if it's less rough than the survey, and otherwise "ACCEPTED, but
+no smoother". Roughness never decides whether a plan is accepted.
+
+Don't average too much. It lifts the ends of a curve that runs out onto straight track, and leaves a
+jump at each join. The practice curve's roughness is 48 after two presses of `a`, but 54 after
+eleven, when its ends have gone from 0 to 8 and 7 mm.
+
 ## What's checked
 Proved, for every survey:
 - Moving a millimeter changes just its two stations' versines, and keeps the total. It's refused

@@ -36,7 +36,8 @@ fn follow_to_the_end(start: Plan) {
   expect by_hand.work(start.stations, proposed).is_accepted()
 
   // Going back to the survey would be accepted too, but would throw her work away.
-  expect smoothing.roughness(app.plan.proposed) < smoothing.roughness(start.measured())
+  measured = start.measured()
+  expect smoothing.roughness(app.plan.proposed, measured) < smoothing.roughness(measured, measured)
 
   for _ in 0..followed { app.undo() }
   expect app.plan == start

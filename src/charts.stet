@@ -13,20 +13,21 @@ data Scale { low: Int, high: Int } where low < high
 
 // Draws the measured and the proposed versines side by side, to the same scale.
 pub fn versine_diagrams(plan: Plan, selected: Size, height: Size) {
+  measured = plan.measured()
   var scale = Scale { low: 0, high: 1 }
-  for versine in plan.measured() + plan.proposed {
+  for versine in measured + plan.proposed {
     scale = Scale { low: min(scale.low, versine), high: max(scale.high, versine) }
   }
 
   ui.row(height: :fixed(height), gap: 2, () => {
-    diagram("Measured", plan.measured(), scale, selected)
-    diagram("Proposed", plan.proposed, scale, selected)
+    diagram("Measured", measured, roughness(measured, measured), scale, selected)
+    diagram("Proposed", plan.proposed, roughness(plan.proposed, measured), scale, selected)
   })
 }
 
-fn diagram(title: Str, versines: [Versine], scale: Scale, selected: Size) {
+fn diagram(title: Str, versines: [Versine], how_rough: Int, scale: Scale, selected: Size) {
   ui.column(width: :fill, () => {
-    ui.label("{title} versines, roughness {roughness(versines)}", style: styles.muted)
+    ui.label("{title} versines, roughness {how_rough}", style: styles.muted)
     ui.canvas((edit frame) => draw_versines(edit frame, versines, scale, selected))
   })
 }

@@ -1,7 +1,7 @@
 // A plan's worksheet as columns of numbers, and its verdict in words.
 import unicode
 import ./plan { Plan, Verdict }
-import ./smoothing { roughness }
+import ./smoothing { roughness, roughness_by_hand }
 import ./survey_file { limit_text }
 import ./worksheet { Row, first_sum_at, second_sum_at }
 
@@ -87,14 +87,17 @@ fn closure_check(column: Column, end: Int) -> Check {
 pub fn outcome(plan: Plan) -> Text {
   claim (result == "NOT ACCEPTED") == not plan.is_accepted()
   claim (result == "ACCEPTED")
-    == (plan.is_accepted() and roughness(plan.proposed) < roughness(plan.measured()))
+    == (plan.is_accepted()
+      and roughness_by_hand(plan.proposed, plan.measured())
+        < roughness_by_hand(plan.measured(), plan.measured()))
   claim result is "NOT ACCEPTED" | "ACCEPTED" | "ACCEPTED, but no smoother"
 
   // Leaving the track alone is never praised.
   claim if plan.proposed == plan.measured() { result != "ACCEPTED" }
 
   if not plan.is_accepted() { return "NOT ACCEPTED" }
-  is_smoother = roughness(plan.proposed) < roughness(plan.measured())
+  measured = plan.measured()
+  is_smoother = roughness(plan.proposed, measured) < roughness(measured, measured)
   if is_smoother { "ACCEPTED" } else { "ACCEPTED, but no smoother" }
 }
 

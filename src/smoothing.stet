@@ -1,23 +1,41 @@
 // How rough a run of versines is, and a first proposal for a smoother one.
 import ./survey { Versine }
 
-// How much the step out of a station differs from the step into it. The two ends have no kink.
-pub spec fn kink_at(versines: [Versine], at: Int) -> Int {
-  if not (0 < at < versines.size - 1) { return 0 }
-  (step_in, step_out) = (versines[at] - versines[at - 1], versines[at + 1] - versines[at])
-  max(step_out - step_in, step_in - step_out)
+// The versine at any station, even beyond the survey. There the old track goes on as it was
+// measured at the nearer end.
+spec fn versine_at(versines: [Versine], measured: [Versine], at: Int) -> Int {
+  beyond = if at < 0 { measured.first() } else { measured.last() }
+  versines.get(at) else beyond else 0
 }
 
-// Adds up how much the step between neighbors changes. It's 0 on a circle, and on an even
-// transition.
-pub fn roughness(versines: [Versine]) -> Int {
-  claim result == range_list(0, versines.size).sum(at => kink_at(versines, at))
+// How much the versine rises on the way into a station.
+spec fn step_into(versines: [Versine], measured: [Versine], at: Int) -> Int {
+  versine_at(versines, measured, at) - versine_at(versines, measured, at - 1)
+}
 
+// How much the step out of a station differs from the step into it.
+spec fn kink_at(versines: [Versine], measured: [Versine], at: Int) -> Int {
+  (step_into(versines, measured, at + 1) - step_into(versines, measured, at)).abs()
+}
+
+// The old track has no kink, except at the station next to each end.
+pub spec fn roughness_by_hand(versines: [Versine], measured: [Versine]) -> Int {
+  range_list(-1, versines.size + 1).sum(at => kink_at(versines, measured, at))
+}
+
+// Adds up how much the step between neighbors changes, from the old track before these versines to
+// the old track after them.
+pub fn roughness(versines: [Versine], measured: [Versine]) -> Int {
+  require 1 <= measured.size == versines.size
+  claim result == roughness_by_hand(versines, measured)
+
+  (first, last) = (measured[0], measured[measured.size - 1])
+  track = [first, first] + versines + [last, last]
   var total = 0
-  for at in 2..versines.size {
-    invariant total == range_list(0, at - 1).sum(done => kink_at(versines, done))
+  for at in 2..track.size {
+    invariant total == range_list(-1, at - 3).sum(done => kink_at(versines, measured, done))
 
-    total += (versines[at - 2] - 2 * versines[at - 1] + versines[at]).abs()
+    total += (track[at - 2] - 2 * track[at - 1] + track[at]).abs()
   }
 
   total

@@ -1,9 +1,16 @@
 import ./samples { RealSize, real_curve }
 
-test "a circle and an even transition aren't rough, but a kink is" {
-  expect roughness([40, 40, 40, 40]) == 0 and roughness([0, 5, 10, 15]) == 0
-  expect roughness([40, 40, 43, 40, 40]) == 12
-  expect roughness([7]) == 0
+fn as_measured(versines: [Versine]) -> Int { roughness(versines, versines) }
+
+test "a circle isn't rough, but a kink is, and so is each end of an even transition" {
+  expect as_measured([40, 40, 40, 40]) == 0 and as_measured([0, 5, 10, 15]) == 10
+  expect as_measured([40, 40, 43, 40, 40]) == 12
+  expect as_measured([7]) == 0
+}
+
+test "the old track goes on as it was measured, whatever is proposed for the ends" {
+  expect roughness([43, 40, 40], [40, 40, 40]) == 12 and roughness([40, 40, 43], [40, 40, 40]) == 12
+  expect roughness([-5, -5, -5], [-5, 0, 9]) == 28 and roughness([9, 9, 9], [-5, 0, 9]) == 28
 }
 
 test "averaging spreads a kink over its neighbors" {
@@ -17,13 +24,19 @@ test "averaging makes no new extreme, and is the same from either end" (versines
   expect averaged(versines.reversed()) == smoother.reversed()
 }
 
-test "averaging lifts the ends of a curve that's already even, which makes it rougher" {
+test "averaging lifts the ends of a curve that's already even, and gains nothing" {
   even: List<Versine> = [0, 10, 20, 30, 30, 20, 10, 0]
   expect averaged(even) == [2, 10, 20, 28, 28, 20, 10, 2]
-  expect roughness(even) == 20 and roughness(averaged(even)) == 24
+  expect as_measured(even) == 40 and roughness(averaged(even), even) == 40
+}
+
+test "rounding can make an averaged curve a little rougher" {
+  smooth: List<Versine> = [0, 2, 5, 7]
+  expect averaged(smooth) == [0, 3, 4, 7]
+  expect as_measured(smooth) == 6 and roughness(averaged(smooth), smooth) == 10
 }
 
 test "averaging makes a measured curve less rough" (size: RealSize, seed: u64) {
   measured = real_curve(size, seed).measured()
-  expect roughness(averaged(measured)) < roughness(measured)
+  expect roughness(averaged(measured), measured) < as_measured(measured)
 }

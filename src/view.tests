@@ -295,9 +295,50 @@ test "the walkthrough ends after the last shift" {
   expect screen_after("aw" + " ".repeat(24)).contains("That's the whole worksheet.")
 }
 
+// The title with its verdict, and the line above the diagrams.
+fn top_lines(verdict: Str, measured: Int, proposed: Int) -> Text {
+  """
+    Smoothing a railway curve {verdict}
+    Measured versines, roughness {measured} Proposed versines, roughness {proposed}
+
+    """
+}
+
 test "the diagrams say how much smoother the proposal is" {
-  expect screen_after("a")
-    .contains("Measured versines, roughness 60 Proposed versines, roughness 8")
+  expect screen_after("a").starts_with(top_lines("NOT ACCEPTED", 72, 16))
+}
+
+fn expect_judged(plan: Plan, verdict: Str, measured: Int, proposed: Int) {
+  expect screen_after("", plan).starts_with(top_lines(verdict, measured, proposed))
+  expect Sheet(plan).report().ends_with("\n{verdict}")
+}
+
+test "flattening the transitions is no smoother, and nor is a tie" {
+  flat = plan_of([0, 0, 10, 20, 30, 30, 20, 10, 0, 0], [12, 12, 12, 12, 12, 12, 12, 12, 12, 12])
+  expect_judged(flat, "ACCEPTED, but no smoother", 40, 48)
+
+  tied = plan_of([0, 10, 20, 20, 10, 0], [10, 10, 10, 10, 10, 10])
+  expect_judged(tied, "ACCEPTED, but no smoother", 40, 40)
+}
+
+test "a survey may begin or end inside a circle" {
+  expect_judged(plan_of([50, 53, 44, 53, 50], [50, 50, 50, 50, 50]), "ACCEPTED", 48, 0)
+  expect_judged(plan_of([0, 14, 12, 34, 40], [0, 10, 20, 30, 40]), "ACCEPTED", 76, 20)
+}
+
+test "a lone station joins the old track on both sides" {
+  lone = plan_of([7], [7])
+  expect_judged(lone, "ACCEPTED, but no smoother", 0, 0)
+  expect screen_after("9\r", lone).starts_with(top_lines("NOT ACCEPTED", 0, 8))
+}
+
+const practice_curve: Str = embed "../curves/practice.csv"
+
+test "eleven averagings leave the practice curve rougher than two" {
+  (presses, verdict, proposed) =
+    each((0, "ACCEPTED, but no smoother", 428), (2, "NOT ACCEPTED", 48), (11, "NOT ACCEPTED", 54))
+  expect screen_after("a".repeat(presses), survey_file.parse(practice_curve))
+    .starts_with(top_lines(verdict, 428, proposed))
 }
 
 test "the help fits on a standard screen, and Escape closes it" {
