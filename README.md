@@ -79,8 +79,9 @@ at the numbers and sentences that are handed to the screen. These are only teste
 - Reading a file into rows, cells and words.
 - Which action each key calls, and which stations and versine it means.
 - That the screen keeps a long search going, and reads keys meanwhile.
-- All that's drawn or printed, including the walkthrough. The worksheet and the three checks on the
-  screen are compared with a separate working by hand, after generated moves, entries and undos.
+- All that's drawn or printed, including the walkthrough. The worksheet, the three checks, both
+  roughnesses and the verdict on the screen are compared with a separate working by hand, after
+  generated moves, entries and undos.
 - That averaging smooths a rough curve. It can make one that's already smooth a little rougher.
 - That the suggestions end close to your proposal, with no versine beyond the highest or the lowest.
   They may not end at the closest plan. They're followed to the end on generated curves of 30 to 200

@@ -24,6 +24,16 @@ pub fn Working.is_accepted(self) -> Bool {
   @first_sums.last() == 0 and @second_sums.last() == 0 and not @is_over.has(true)
 }
 
+// This follows README.md, since SPEC.md doesn't define roughness.
+pub fn roughness(measured: [Int], versines: [Int]) -> Int {
+  track = List.filled(2, measured[0]) + versines + List.filled(2, measured[measured.size - 1])
+  changes(changes(track)).sum(change => change.abs())
+}
+
+fn changes(values: [Int]) -> List<Int> {
+  List.filled_by(values.size - 1, at => values[at + 1] - values[at])
+}
+
 fn breaks(limit: Limit, shift: Int) -> Bool {
   :room(inward, outward) = limit else return shift != 0
   side = if shift > 0 { inward } else { outward }

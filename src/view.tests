@@ -396,7 +396,17 @@ fn Paper.expect_on(self, screen: [Text], next: List<Int>?) {
   measured = @stations.sum(station => Int(station.measured))
   expect screen.has("Total {measured} {@proposed.sum()} {@proposed.sum() - measured}")
   expect screen.has(check_line_for(working))
-  expect screen[0].ends_with("NOT ACCEPTED") == not working.is_accepted()
+  expect screen.join("\n").starts_with(top_lines_by_hand(@stations, @proposed))
+}
+
+fn top_lines_by_hand(stations: [survey.Station], proposed: [Int]) -> Text {
+  measured = stations.map(station => Int(station.measured))
+  (before, after) = (by_hand.roughness(measured, measured), by_hand.roughness(measured, proposed))
+  if not by_hand.work(stations, proposed).is_accepted() {
+    return top_lines("NOT ACCEPTED", before, after)
+  }
+
+  top_lines(if after < before { "ACCEPTED" } else { "ACCEPTED, but no smoother" }, before, after)
 }
 
 fn check_line_for(working: by_hand.Working) -> Text {
@@ -471,4 +481,23 @@ test "every number on the screen is what she'd get by hand" (samples: Samples, a
 
     paper.expect_on(press(edit session, edit app, keys), none)
   }
+}
+
+type HalfShift = Int where -3 <= it <= 3
+type Pulls = List<(SmallVersine, HalfShift)> where 1 <= it.size <= 12
+
+// A generated proposal seldom closes, so this one comes from shifting the inner stations.
+test "a plan that closes is accepted however rough, and praised only if smoother" (pulls: Pulls) {
+  measured = pulls.map(((versine, _)) => survey.Versine(versine))
+  var proposed = measured.map(versine => Int(versine))
+  for at in 1..pulls.size - 1 {
+    half_shift = pulls[at].1
+    proposed[at - 1] += half_shift
+    proposed[at] -= 2 * half_shift
+    proposed[at + 1] += half_shift
+  }
+
+  plan = plan_of(measured, proposed.map(versine => survey.Versine(versine)))
+  expect plan.is_accepted()
+  expect screen_after("", plan).starts_with(top_lines_by_hand(plan.stations, proposed))
 }
