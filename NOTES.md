@@ -18,7 +18,6 @@ None.
 
 ## Other rules
 - A versine is from -9999 to 9999 mm, so that the sums can't overflow.
-- A survey has 1 to 2,000 stations. A longer one is refused at the line of its 2,001st station.
 - A survey with an unknown column is refused, since it may be a misspelled `limit`.
 - In a survey whose only column is `versine`, a blank line above a station is refused, since it's a
   missing versine. Other blank lines are skipped.

@@ -19,7 +19,8 @@ You can also type a station's versine and press Enter. `u` undoes, and `?` lists
 quits and prints the worksheet. No file is ever written.
 
 ## A survey
-A survey is a CSV file with a row for each station, in order. Lengths are whole millimeters.
+A survey is a CSV file with a row for each station, in order. Lengths are whole millimeters. It
+has 1 to 2,000 stations, and a longer one is refused at the line of its 2,001st.
 
     station,versine,limit,proposed
     A,0,,3

@@ -84,3 +84,17 @@ test "a mistake in a file is reported with its line" {
   expect main() == 1
   expect Log.lines == ["versine: line 3: versine must be whole millimeters, from -9999 to 9999"]
 }
+
+test "a survey of 2,000 stations opens" {
+  run_as_written()
+  Env.arguments = ["curve.csv"]
+  Fs.files["curve.csv"] = ("versine\n" + "0\n".repeat(2000)).into_bytes()
+  Stdin.after(1s, "q")
+  expect main() == 0 and Stdout.out.contains("\n   1999     0     0 ")
+}
+
+test "a survey of 2,001 stations is refused" {
+  Env.arguments = ["curve.csv"]
+  Fs.files["curve.csv"] = ("versine\n" + "0\n".repeat(2001)).into_bytes()
+  expect main() == 1 and Log.lines == ["versine: line 2002: there are more than 2,000 stations"]
+}

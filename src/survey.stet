@@ -3,10 +3,11 @@
 // Every length is in whole millimeters. A positive shift is inward, toward the center of a curve
 // whose versines are positive.
 
-// These two bounds are far beyond any real curve. They make sure that the running sums fit in an
-// Int.
+// This is far beyond any real curve. It makes sure that the running sums fit in an Int.
 pub const max_versine = 9999
-pub const max_stations = 1_000_000
+
+// That's 10 km at 5 m apart. It also bounds the memory that a search for suggestions needs.
+pub const max_stations = 2000
 
 pub type Versine = Int where -max_versine <= it <= max_versine
 pub type Distance = Int where it >= 0

@@ -90,7 +90,10 @@ test "no text makes the reader panic" (rows: Text) {
   _ = refusal("versine,limit\n{rows}")
 }
 
-test "one station too many is refused" {
-  expect refusal("versine\n" + "0\n".repeat(max_stations + 1))
-    == "1000002: there are more than 1,000,000 stations"
+test "a survey that's too long is refused at the line of its 2,001st station" {
+  expect parse("versine\n" + "0\n".repeat(2000) + "\n").size() == 2000
+  expect refusal("versine\n" + "0\n".repeat(each(2001, 1_000_001)))
+    == "2002: there are more than 2,000 stations"
+  expect refusal("versine,limit\n" + "0,\n\n".repeat(2001))
+    == "4002: there are more than 2,000 stations"
 }

@@ -66,13 +66,14 @@ fn main() {
   ])
 
   // One mistyped versine makes this search take many minutes, and q mustn't wait for it.
-  play("versine,proposed\n" + "44,\n57,\n".repeat(500) + "50,9999\n" + "44,\n0,\n".repeat(1000), [
-    ("s", "escape back"),
-  ])
+  play(
+    "versine,proposed\n" + "44,\n57,\n".repeat(333) + "50,9999\n57,\n" + "44,\n0,\n".repeat(666),
+    [("s", "escape back")],
+  )
 
   // The largest sums that a survey can have.
-  play("versine,proposed\n" + "-9999,9999\n".repeat(1_000_000), [
-    ("", "Sum 2 ends at 9998990001000000"),
+  play("versine,proposed\n" + "-9999,9999\n".repeat(2000), [
+    ("", "Sum 2 ends at 39976002000"),
     ("r", "Sum 2 closes at 0"),
   ])
 }
