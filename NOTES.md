@@ -29,8 +29,8 @@ None.
 - A limit that names one side, such as `in 10`, leaves the other side unlimited.
 - Shifts are always even, so a limit of 5 mm allows 4.
 - A limit never forces the track to move, since staying put is always allowed.
-- "In" and "out" each keep to one side of the track. Inward is toward the center where versines are
-  positive, and away from it where they're negative. The help page says so, and fits 80 by 24.
+- The help page says which way inward is where versines are negative, and that roughness counts the
+  joins. All of it fits 80 by 24.
 - Suggestions only repair a proposal. They don't smooth a plan that's already accepted.
 - While a long search runs, Enter does nothing, since there's no suggestion to follow yet.
 - If the proposed total is wrong, the first suggestions add or remove single millimeters.

@@ -34,7 +34,9 @@ has 1 to 2,000 stations, and a longer one is refused at the line of its 2,001st.
 | `limit` | The largest shift: `50` either way, `in 10`, `out 40` or both of those. `bridge` allows no shift | Unlimited |
 | `proposed` | A versine to start from | The measured one |
 
-A positive shift is inward, toward the center of a curve whose versines are positive.
+A positive shift is inward. "In" and "out" each keep to one side of the track all along the survey.
+So inward is toward the center where versines are positive, and away from it where they're negative,
+as on a reverse curve.
 
 ## Roughness
 Roughness adds up how much the step between neighboring versines changes, including at the joins

@@ -8,8 +8,15 @@ const terms: List<(Text, Text)> = [
   ("Sum 1", "Adds up Diff: the new track's angle to the old."),
   ("Sum 2", "Adds up Sum 1 from the rows above: half the shift."),
   ("Shift", "How far the track moves. Plus is inward, and minus outward."),
+  (
+    "In, out",
+    "Inward is toward the center where versines are positive, and away from it where they're negative.",
+  ),
   ("Moved", "What your last change did to each shift. Next is a preview."),
-  ("Roughness", "How uneven the steps between versines are. Less is better."),
+  (
+    "Roughness",
+    "How uneven the steps between versines are, including the joins with the old track. Less is better.",
+  ),
 ]
 
 const keys: List<(Text, Text)> = [
