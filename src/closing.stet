@@ -6,7 +6,7 @@
 // stops helping, the stride is halved. The result is close, but isn't always the closest.
 import ./plan { Plan }
 import ./survey { Versine, max_stations, max_versine }
-import ./worksheet { first_sum_at, second_sum_at }
+import ./worksheet { first_sum_at, max_shift, second_sum_at }
 
 part closing_proof
 
@@ -209,6 +209,7 @@ fn Search.advance(
 ) -> (List<Cost?>, List<u16>) {
   proved require @suits(plan) and at < plan.size() and are_costs_for(costs, at)
   proved require shift == plan.shift_by_hand(at) and plan.stations[at].limit.covers(shift)
+  proved require -max_shift <= shift <= max_shift
   claim @are_steps(plan, stride, at, costs, result.0, result.1) and are_costs_for(result.0, at + 1)
   claim never panics
 
