@@ -63,7 +63,10 @@ Proved, for every survey:
 - Each shift is twice the second running sum of the differences.
 - A plan is accepted exactly when both sums end at zero and every shift is within its limit. The
   verdict has both sums' ends, and the exact number of stations that are over their limits.
-- A plan is called plain ACCEPTED exactly when it's accepted and less rough than the survey.
+- Roughness follows the rule above. It's never less than the gap between the proposed and the
+  measured versine at either end, so a jump at a join can't score 0.
+- A plan is called plain ACCEPTED exactly when it's accepted and less rough than the survey, with
+  both joins counted. It's called NOT ACCEPTED exactly when it isn't accepted, whatever its roughness.
 - An accepted plan moves no bridge and neither end, and measuring the shifted track with a string
   would give the proposed versines.
 - A move leaves the track before its two stations alone, and shifts all the track beyond them alike,

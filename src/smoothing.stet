@@ -29,6 +29,10 @@ pub fn roughness(versines: [Versine], measured: [Versine]) -> Int {
   require 1 <= measured.size == versines.size
   claim result == roughness_by_hand(versines, measured)
 
+  // A jump from the old track, or back onto it, can't be hidden by what's proposed in between.
+  claim result >= (versines[0] - measured[0]).abs()
+  claim result >= (versines[versines.size - 1] - measured[measured.size - 1]).abs()
+
   (first, last) = (measured[0], measured[measured.size - 1])
   track = [first, first] + versines + [last, last]
   var total = 0
