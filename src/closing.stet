@@ -238,7 +238,6 @@ fn Search.advance(
       previous = if at == 0 { versine } else { plan.proposed[at - 1] + stride * state.nudge }
       next_cost = cost.plus(versine - @wanted[at], versine - previous)
       if next_costs[next.index()] is some(known) and known <= next_cost { continue }
-      prove @may_step(plan, stride, at, index, next.index())
       next_costs[next.index()] = next_cost
       origin[next.index()] = u16(index)
     }
