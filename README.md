@@ -54,6 +54,22 @@ Don't average too much. It lifts the ends of a curve that runs out onto straight
 jump at each join. The practice curve's roughness is 48 after two presses of `a`, but 54 after
 eleven, when its ends have gone from 0 to 8 and 7 mm.
 
+## How long a suggestion takes
+Finding the first suggestion takes longer on a longer survey, and the farther your proposal is from
+an accepted plan. These times were measured on a curve whose versines rise to about 100 mm. They're
+examples, and another proposal may take longer.
+
+| Proposal | 200 stations | 2,000 stations |
+|-|-|-|
+| Averaged twice, with a limit or a bridge at every station | 0.1 s | 0.3 s |
+| Averaged twice, with no limits | 0.2 s | 3 s |
+| One versine ten times too large, with no limits | 1 s | 3 minutes |
+| One versine of 9999, with no limits | 3 s | 14 minutes |
+| The same versine at every station, with no limits | 0.6 s | 23 minutes |
+
+In each case the whole program needed under 25 MB. While it searches, a key waits a few tenths of a
+second, and Escape gives the search up.
+
 ## What's checked
 Proved, for every survey:
 - Moving a millimeter changes just its two stations' versines, and keeps the total. It's refused
@@ -92,8 +108,3 @@ at the numbers and sentences that are handed to the screen. These are only teste
 - That the suggestions end close to your proposal, with no versine beyond the highest or the lowest.
   They may not end at the closest plan. They're followed to the end on generated curves of 30 to 200
   stations, with bridges and tight limits.
-
-Finding the first suggestion typically takes under a second for 200 stations. For 1,000 with few
-limits and a versine that's far out, it can take half a minute, and it grows faster than the curve
-does. Escape gives it up. Meanwhile a key waits about a second for each 10,000 stations, and the
-search needs 70 MB for as many.
