@@ -15,6 +15,9 @@ None.
 7. My plan is called plain ACCEPTED exactly when it's accepted and less rough than my survey, with
    both joins counted.
 8. Roughness never decides whether my plan is accepted.
+9. After I lay out a design, my proposed total is exactly my measured total, whatever it was before.
+10. A design changes no versine at the stretch's two ends or outside them.
+11. What the preview tells me is exactly what I get on pressing Enter.
 
 ## Other rules
 - A versine is from -9999 to 9999 mm, so that the sums can't overflow.
@@ -30,7 +33,11 @@ None.
 - Shifts are always even, so a limit of 5 mm allows 4.
 - A limit never forces the track to move, since staying put is always allowed.
 - The help page says which way inward is where versines are negative, and that roughness counts the
-  joins. All of it fits 80 by 24.
+  joins. It scrolls, and none of it is cut off at 80 by 24.
+- While she's designing, the title, the diagrams and the three checks are still those of her
+  proposal. Only the Next column and the sentence are about the design.
+- Marks that share a station show in the order `[1234]`.
+- A design that changes nothing leaves the Moved column blank.
 - Suggestions only repair a proposal. They don't smooth a plan that's already accepted.
 - While a long search runs, Enter does nothing, since there's no suggestion to follow yet.
 - If the proposed total is wrong, the first suggestions add or remove single millimeters.
