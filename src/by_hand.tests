@@ -39,3 +39,37 @@ fn breaks(limit: Limit, shift: Int) -> Bool {
   side = if shift > 0 { inward } else { outward }
   side is some(most) and shift.abs() > most
 }
+
+// A design's circle and versines as README.md gives them, however large they are. The marks are the
+// stations of [, 1, 2, 3, 4 and ], and every circle up to `reach` either way is tried.
+pub fn design(measured: [Int], proposed: [Int], marks: [Int], reach: Int) -> (Int, List<Int>) {
+  circles = List.filled_by(2 * reach + 1, rank => rank - reach)
+  circle = circles.min_by(tried => {
+    ((measured.sum() - drawn(proposed, marks, tried).sum()).abs(), tried.abs())
+  }) else panic("0 is always tried")
+
+  var versines = drawn(proposed, marks, circle)
+  missing = measured.sum() - versines.sum()
+
+  // Slide the run away from corner 1, for as long as that leaves it no nearer to corner 4.
+  var first = marks[1]
+  while first + 1 - marks[1] <= marks[4] - (first + missing.abs()) { first += 1 }
+  for at in first..first + missing.abs() { versines[at] += missing.sign() }
+  (circle, versines)
+}
+
+// Joins each mark to the next with a straight line.
+fn drawn(proposed: [Int], marks: [Int], circle: Int) -> List<Int> {
+  (first, last) = (proposed[marks[0]], proposed[marks[5]])
+  heights = [first, first, circle, circle, last, last]
+  var versines = copy proposed
+  for line in 0..5 {
+    (from, to) = (marks[line], marks[line + 1])
+    for at in from..to {
+      weighted = heights[line] * (to - at) + heights[line + 1] * (at - from)
+      versines[at] = weighted.mul_div(1, to - from, :half_down) else panic("the marks are apart")
+    }
+  }
+
+  versines
+}
