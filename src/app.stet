@@ -2,6 +2,8 @@
 // screen.
 import ./change { Change, effect }
 import ./closing { Progress }
+import ./design { Design }
+import ./marks { Mark, Marks, Refusal }
 import ./plan { OutOfRange, Plan }
 import ./smoothing
 import ./suggestion
@@ -16,6 +18,7 @@ pub type Mode =
   | browsing
   | carrying(from: Size)  // The millimeter stays in the plan until it's put down.
   | typing(at: Size, typed: Text)
+  | designing
   | searching(Progress)
   | suggesting(goal: Plan)
   | walking(Stage)
@@ -29,6 +32,8 @@ pub type App {
   pub readonly message: Text = welcome,
   // How far the last change moved each station.
   pub readonly last_effect: List<Int>,
+  // These outlast the designing, so that she can go back and try other corners.
+  pub readonly marks: Marks,
   last_move: Change? = none,
   earlier_plans: List<Frozen<Plan>> = [],
 }
@@ -59,7 +64,7 @@ pub type App {
 pub fn App.new(take plan: Plan) -> App {
   claim result.plan == old plan and result.earlier_plans.is_empty()
 
-  App { last_effect: List.filled(plan.size(), 0), plan }
+  App { last_effect: List.filled(plan.size(), 0), marks: Marks(plan), plan }
 }
 
 pub fn App.select(edit self, at: Size) {
@@ -85,14 +90,23 @@ pub fn App.pending(self) -> Change? {
   }
 }
 
-// How far the pending change would move each station, if it can be made.
+// The design that's about to be laid out, if there is one.
+fn App.pending_design(self) -> Design? {
+  if @mode is not :designing { return none }
+  @marks.design(@plan) catch Refusal(_) { none }
+}
+
+// How far the pending change or design would move each station, if it can be made.
 pub fn App.preview(self) -> List<Int>? {
-  claim if @pending() is some(change) and change.applied_to(@plan) returns after {
+  claim if @mode is :designing and @marks.design(@plan) returns design {
+    result == effect(@plan, design.plan)
+  } else if @pending() is some(change) and change.applied_to(@plan) returns after {
     result == effect(@plan, after)
   } else {
     result is none
   }
 
+  if @pending_design() is some(design) { return effect(@plan, design.plan) }
   after = (try @pending()).applied_to(@plan) catch OutOfRange(_) { return none }
   effect(@plan, after)
 }
@@ -144,6 +158,16 @@ pub fn App.enter_versine(edit self) {
   pending = @pending()
   @cancel()
   if pending is some(change) { @make(change) } else { @message = out_of_range }
+}
+
+pub fn App.start_designing(edit self) { @mode = :designing }
+
+pub fn App.place(edit self, mark: Mark) { @marks.place(mark, @selected) }
+
+pub fn App.lay_out(edit self) {
+  design = @pending_design() else return
+  @cancel()
+  @commit(design.plan, "The design is laid out, with a circle of {design.circle} mm.")
 }
 
 // Whether the suggestions have ended in an accepted plan, or else have one to offer.

@@ -4,6 +4,7 @@ import extra/tui { Run }
 import ./app { App }
 import ./charts
 import ./help
+import ./marks { Mark }
 import ./plan { Plan }
 import ./sheet { Sheet, checks, outcome }
 import ./sheet_view
@@ -27,7 +28,7 @@ pub fn show(edit app: App) {
   check_line(app.plan)
   commentary_lines(app)
   handle_keys(edit app)
-  ui.key_help()
+  key_line(app)
 }
 
 fn handle_keys(edit app: App) {
@@ -35,6 +36,7 @@ fn handle_keys(edit app: App) {
     :browsing => browsing_keys(edit app)
     :carrying(_) => if ui.is_pressed(:char(' '), help: "put it down") { app.put_down() }
     :typing(_, _) => typing_keys(edit app)
+    :designing => designing_keys(edit app)
     :searching(_) => if ui.every("search", 1ms) { app.keep_searching() }
     :suggesting(_) => if ui.is_pressed(:enter, help: "follow it") { app.follow() }
     :walking(stage) => walking_keys(edit app, stage)
@@ -58,7 +60,8 @@ fn help_dialog(edit app: App) {
 
 fn browsing_keys(edit app: App) {
   if ui.is_pressed(:char('a'), help: "average") { app.average() }
-  if ui.is_pressed(:char('w'), help: "walk through") { app.start_stage(:subtract) }
+  if ui.is_pressed(:char('d'), help: "design") { app.start_designing() }
+  if ui.is_pressed(:char('w'), help: "walk") { app.start_stage(:subtract) }
   if ui.is_pressed(:char(' '), help: "move") { app.pick_up() }
   if ui.is_pressed(:char('.')) { app.repeat_move() }
   if ui.is_pressed(:char('s'), help: "suggest") { app.suggest() }
@@ -68,6 +71,14 @@ fn browsing_keys(edit app: App) {
   for char in "-0123456789".chars {
     if ui.is_pressed(:char(char)) { app.type_char(char) }
   }
+}
+
+fn designing_keys(edit app: App) {
+  for mark in Mark.all {
+    if ui.is_pressed(:char(mark.symbol)) { app.place(mark) }
+  }
+
+  if ui.is_pressed(:enter, help: "lay it out") { app.lay_out() }
 }
 
 fn walking_keys(edit app: App, stage: Stage) {
@@ -94,6 +105,25 @@ fn typing_keys(edit app: App) {
   })
 }
 
+// The marks' keys are listed in groups, since they wouldn't fit one by one.
+fn key_line(app: App) {
+  ui.row(gap: 2, () => {
+    if app.mode is :designing {
+      key_group("1 2 3 4", "corners")
+      key_group("[ ]", "stretch's ends")
+    }
+
+    ui.key_help()
+  })
+}
+
+fn key_group(keys: Str, meaning: Str) {
+  ui.styled_text([
+    Run { text: "{keys} ", style: styles.plain },
+    Run { text: meaning, style: styles.muted },
+  ])
+}
+
 // Two rows are always kept, so that the worksheet only gives way for long names or a narrow screen.
 fn commentary_lines(app: App) {
   ui.row(height: :at_most(max_commentary_rows), () => {
@@ -107,6 +137,7 @@ fn commentary(app: App) -> Text {
   match app.mode {
     :browsing | :reading_help => app.message
     :typing(at, typed) => "Station {app.plan.stations[at].name}: {typed}_  {next else ""}"
+    :designing => app.marks.describe(app.plan)
     :walking(stage) => Step { stage, at: app.selected }.explain(Sheet(app.plan))
     :searching(_) => "Looking for an accepted plan that's close to your proposal…"
     :suggesting(goal) => {
