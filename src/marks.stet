@@ -27,6 +27,15 @@ pub fn Marks.station(self, mark: Mark) -> Size? { @stations[Int(mark)] }
 
 pub fn Marks.place(edit self, mark: Mark, at: Size) { @stations[Int(mark)] = at }
 
+pub fn Marks.symbols_at(self, at: Size) -> Text {
+  Mark.all.filter(mark => @station(mark) == at).map(mark => "{mark.symbol}").join("")
+}
+
+// The most marks that any one station has.
+pub fn Marks.most_shared(self) -> Size {
+  @stations.filter_map(station => @symbols_at(try station).size).max() else 0
+}
+
 pub fn Marks.design(self, plan: Plan) -> Design {
   [some(start), some(one), some(two), some(three), some(four), some(end)] =
     @stations else fail Refusal.unplaced(Mark.all.filter(mark => @station(mark) is none))

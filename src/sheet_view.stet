@@ -14,19 +14,27 @@ const short_name_width = 12
 const min_bar_width = 6
 
 // A column grows to fit its numbers, and the bars are scaled to the largest shift.
-data Widths { name: Size, numbers: List<Size>, limit: Size, effect: Size, largest_shift: Int }
+data Widths {
+  marks: Size,
+  name: Size,
+  numbers: List<Size>,
+  limit: Size,
+  effect: Size,
+  largest_shift: Int,
+}
 
 // Returns the station that's selected now.
 pub fn show(app: App, sheet: Sheet, columns: Size) -> Size {
   preview = app.preview()
   effect = preview else app.last_effect
-  widths = measure(sheet, effect, columns)
+  marks_width = if app.mode is :designing { app.marks.most_shared() } else { 0 }
+  widths = measure(sheet, effect, marks_width, columns)
   header(widths, if preview is none { "Moved" } else { "Next" })
   selected = ui.list(
     "stations",
     app.plan.size(),
     app.selected,
-    at => station_line(sheet, widths, at, effect[at], app.step()),
+    at => station_line(sheet, widths, at, app.marks.symbols_at(at), effect[at], app.step()),
   )
   totals(sheet, widths)
   selected
@@ -34,7 +42,7 @@ pub fn show(app: App, sheet: Sheet, columns: Size) -> Size {
 
 fn has_total(column: Column) -> Bool { column is :measured | :proposed | :difference }
 
-fn measure(sheet: Sheet, effect: [Int], columns: Size) -> Widths {
+fn measure(sheet: Sheet, effect: [Int], marks: Size, columns: Size) -> Widths {
   var name = "Station".size, limit = "Limit".size
   for station in sheet.plan.stations {
     name = max(name, unicode.display_width(station.name))
@@ -53,8 +61,9 @@ fn measure(sheet: Sheet, effect: [Int], columns: Size) -> Widths {
 
   // Each of these has a gap before it, and the limit has its flag too.
   beside_name = (numbers + [effect_width, limit + 2, min_bar_width]).sum(width => width + 1)
-  name = min(name, max(columns - beside_name, short_name_width))
-  Widths { name, numbers, limit, effect: effect_width, largest_shift }
+  margin = if marks > 0 { marks + 1 } else { 0 }
+  name = min(name, max(columns - margin - beside_name, short_name_width))
+  Widths { marks, name, numbers, limit, effect: effect_width, largest_shift }
 }
 
 fn number_width(title: Str, values: [Int]) -> Size {
@@ -65,8 +74,14 @@ fn cell(text: Str, width: Size, style: Style = styles.plain) {
   ui.label(text, style: style, align: :right, width: :fixed(width))
 }
 
+// The margin for the marks is only there while she's designing.
+fn marks_cell(symbols: Str, widths: Widths) {
+  if widths.marks > 0 { cell(symbols, widths.marks, styles.accent) }
+}
+
 fn header(widths: Widths, effect_title: Str) {
   ui.row(gap: 1, () => {
+    marks_cell("", widths)
     cell("Station", widths.name, styles.heading)
     for column in Column.all {
       cell(column.title, widths.numbers[Int(column)], styles.heading)
@@ -78,11 +93,12 @@ fn header(widths: Widths, effect_title: Str) {
   })
 }
 
-fn station_line(sheet: Sheet, widths: Widths, at: Size, moved: Int, step: Step?) {
+fn station_line(sheet: Sheet, widths: Widths, at: Size, marks: Str, moved: Int, step: Step?) {
   station = sheet.plan.stations[at]
   has_shift = role(step, :shift, at) is not :blank
   is_over = has_shift and sheet.is_over_limit(at)
   ui.row(gap: 1, () => {
+    marks_cell(marks, widths)
     cell(shortened(station.name, widths.name), widths.name)
     for column in Column.all {
       (number, width) = ("{sheet.cell(column, at)}", widths.numbers[Int(column)])
@@ -123,6 +139,7 @@ fn role(step: Step?, column: Column, at: Size) -> Role { step?.role(column, at) 
 
 fn totals(sheet: Sheet, widths: Widths) {
   ui.row(gap: 1, () => {
+    marks_cell("", widths)
     cell("Total", widths.name, styles.heading)
     for column in Column.all.filter(has_total) {
       cell("{sheet.column(column).sum()}", widths.numbers[Int(column)], styles.heading)

@@ -614,3 +614,27 @@ test "the bottom line gives the keys for designing in full" {
   expect style_of(frame, "[ ]") == style_of(frame, "escape")
   expect style_of(frame, "corners") == style_of(frame, "quit")
 }
+
+test "marks show beside their stations, even where they share one" {
+  (plan, keys) = (as_measured([0, 14, 12, 34, 40]), "d{corners(0, 3, 3, 4)}")
+  expect screen_after(keys, plan)
+    .contains(each("\n[1 0 0 0 ", "\n1 14 14 ", "\n2 12 12 ", "\n23 3 34 34 ", "\n4] 4 40 40 "))
+  expect screen_after("d]4321", plan).contains("\n[1234] 0 0 0 ")
+
+  screen = screen_after("{keys}{each("\r", escape)}", plan)
+  expect screen.contains("\n3 34 ") and not screen.has('[') and not screen.has(']')
+}
+
+test "the marks push no number off the screen, and no column from its heading" (
+  width: PrefixWidth,
+) {
+  lines = frame_after("d]4321", named("x".repeat(width))).text().lines()
+  expect lines.count(line => line.contains(" bridge") and line.contains("│")) == 3
+
+  ends = [("Station", "Meas"), ("[1234]", " 9"), ("Total", " 27")].map(((first, measured)) => {
+    line = lines.first_where(shown => shown.trim().starts_with(first)) else panic("no {first}")
+    line.cut_text(measured).0.char_count() + measured.size
+  })
+
+  expect ends.all(at => at == ends[0])
+}
