@@ -23,6 +23,7 @@ const keys: List<(Text, Text)> = [
   ("↑ ↓", "Choose a station."),
   ("0-9 -", "Type its proposed versine, and press Enter."),
   ("a", "Average every proposed versine with its neighbors."),
+  ("d", "Design a curve: two transitions with a circle between them."),
   ("w", "Walk through the sums, a cell at a time."),
   ("Space", "Pick up a millimeter, and put it down at another station."),
   (".", "Repeat the last move."),
@@ -31,10 +32,28 @@ const keys: List<(Text, Text)> = [
   ("q", "Quit, and print the worksheet."),
 ]
 
+const design_keys: List<(Text, Text)> = [
+  (
+    "1 2 3 4",
+    "Put that corner at the chosen station. The transitions run from 1 to 2 and from 3 to 4, and the circle's versine is worked out from the total.",
+  ),
+  (
+    "[ ]",
+    "Put an end of the stretch to lay out there. The straights get the versines that are proposed at the ends.",
+  ),
+  ("Enter", "Lay out the design that Next previews."),
+  ("Escape", "Leave the proposal as it is. The marks are remembered."),
+]
+
 pub fn show() {
-  definitions(terms)
-  ui.separator()
-  definitions(keys)
+  ui.scroll("page", () => {
+    definitions(terms)
+    ui.separator()
+    definitions(keys)
+    ui.separator()
+    ui.label("While designing", style: styles.heading)
+    definitions(design_keys)
+  })
 }
 
 fn definitions(entries: [(Text, Text)]) {

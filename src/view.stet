@@ -52,7 +52,7 @@ fn leaving_keys(edit app: App) {
 }
 
 fn help_dialog(edit app: App) {
-  ui.dialog("help", "Help", width: :fixed(78), () => {
+  ui.dialog("help", "Help (↑ ↓ to scroll)", width: :fixed(78), height: :fixed(23), () => {
     help.show()
     leaving_keys(edit app)  // A dialog takes every key.
   })
