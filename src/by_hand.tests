@@ -41,8 +41,10 @@ fn breaks(limit: Limit, shift: Int) -> Bool {
 }
 
 // A design's circle and versines as README.md gives them, however large they are. The marks are the
-// stations of [, 1, 2, 3, 4 and ], and every circle up to `reach` either way is tried.
-pub fn design(measured: [Int], proposed: [Int], marks: [Int], reach: Int) -> (Int, List<Int>) {
+// stations of [, 1, 2, 3, 4 and ].
+pub fn design(measured: [Int], proposed: [Int], marks: [Int]) -> (Int, List<Int>) {
+  // Each millimeter of the circle counts in the total at least once, so a larger one can't be best.
+  reach = (measured.sum() - drawn(proposed, marks, 0).sum()).abs()
   circles = List.filled_by(2 * reach + 1, rank => rank - reach)
   circle = circles.min_by(tried => {
     ((measured.sum() - drawn(proposed, marks, tried).sum()).abs(), tried.abs())

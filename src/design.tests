@@ -1,5 +1,5 @@
 import ./by_hand
-import ./samples { SmallVersine, plan_of }
+import ./samples { SmallVersine, marks_from, plan_of }
 
 // Lays out the whole of a survey that's proposed as measured.
 fn designed(measured: [Versine], corners: [Size; 4]) -> (Versine, List<Versine>) {
@@ -58,12 +58,10 @@ test "a design is what she'd get by hand" (curve: Curve, picks: [u8; 6], is_nega
   (measured, proposed) = (curve.map(pair => side * pair.0), curve.map(pair => side * pair.1))
   plan = plan_of(measured.map(mm => Versine(mm)), proposed.map(mm => Versine(mm)))
 
-  // Each transition is given one station more than was picked, so that the marks are in order.
-  at = picks.map(pick => pick % (curve.size - 2)).sorted()
-  marks = [at[0], at[1], at[2] + 1, at[3] + 1, at[4] + 2, at[5] + 2]
+  marks = marks_from(picks, curve.size)
   [start, one, two, three, four, end] = marks
   design = lay_out(plan, Layout { start, one, two, three, four, end })
 
-  (circle, versines) = by_hand.design(measured, proposed, marks, reach: 80 * curve.size)
+  (circle, versines) = by_hand.design(measured, proposed, marks)
   expect design.circle == circle and design.plan.proposed.map(mm => Int(mm)) == versines
 }

@@ -26,6 +26,12 @@ pub fn plan_from(samples: Samples) -> Plan {
   )
 }
 
+// The stations of a design's six marks, in order. Each transition gets at least one step.
+pub fn marks_from(picks: [u8; 6], size: Size) -> [Int; 6] {
+  at = picks.map(pick => pick % (size - 2)).sorted()
+  [at[0], at[1], at[2] + 1, at[3] + 1, at[4] + 2, at[5] + 2]
+}
+
 pub type RealSize = Int where 30 <= it <= 200
 
 // A curve as it's found on the ground: a circle between two transitions, with each versine up to

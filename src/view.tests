@@ -2,7 +2,7 @@
 import tasks
 import extra/tui { Frame, Style }
 import ./by_hand
-import ./samples { Samples, SmallVersine, plan_from, plan_of }
+import ./samples { Samples, SmallVersine, marks_from, plan_from, plan_of }
 import ./survey
 import ./survey_file { limit_text }
 
@@ -348,7 +348,14 @@ test "the help fits on a standard screen, and Escape closes it" {
 }
 
 // A station is a position, taken modulo the number of stations.
-type Action = move(from: u8, to: u8) | enter(at: u8, versine: SmallVersine) | repeat | reset | undo
+type Action =
+  | move(from: u8, to: u8)
+  | enter(at: u8, versine: SmallVersine)
+  | design(picks: [u8; 6])
+  | repeat
+  | reset
+  | undo
+
 type Actions = List<Action> where it.size <= 12
 
 // What the trainee would have on paper.
@@ -397,6 +404,30 @@ fn Paper.expect_on(self, screen: [Text], next: List<Int>?) {
   expect screen.has("Total {measured} {@proposed.sum()} {@proposed.sum() - measured}")
   expect screen.has(check_line_for(working))
   expect screen.join("\n").starts_with(top_lines_by_hand(@stations, @proposed))
+}
+
+// Checks the screen that previews a design, and then writes the design down, if it's in range.
+fn Paper.design(edit self, marked: [Int], screen: [Text]) {
+  measured = @stations.map(station => Int(station.measured))
+  (circle, after) = by_hand.design(measured, @proposed, marked)
+  if (after + [circle]).any(versine => versine.abs() > 9999) {
+    expect screen.has("With these marks, a versine would pass 9999 mm.")
+    return @expect_on(screen, none)
+  }
+
+  working = by_hand.work(@stations, after)
+  over = match working.is_over.count(is_over => is_over) {
+    0 => "no station over its limit"
+    1 => "1 station over its limit"
+    count => "{count} stations over their limits"
+  }
+
+  (sum, roughness) = (working.second_sums[after.size - 1], by_hand.roughness(measured, after))
+  expect screen.has(
+    "Next: a circle of {circle} mm, with Sum 2 ending at {sum}, {over}, and roughness {roughness}."
+  )
+  @expect_on(screen, after)
+  @write(after)
 }
 
 fn top_lines_by_hand(stations: [survey.Station], proposed: [Int]) -> Text {
@@ -461,6 +492,14 @@ test "every number on the screen is what she'd get by hand" (samples: Samples, a
         paper.expect_on(press(edit session, edit app, "{go_to(at % size)}{versine}"), after)
         paper.write(after)
         "\r"
+      }
+      :design(_) if size < 3 => "d1{end}234\r{escape}"  // There's no room for the corners.
+      :design(picks) => {
+        stations = marks_from(picks, size)
+        [start, one, two, three, four, last] = stations
+        marking = "d{go_to(start)}[{go_to(last)}]{corners(one, two, three, four)}"
+        paper.design(stations, press(edit session, edit app, marking))
+        "\r{escape}"  // If it's refused, she's still designing.
       }
       :repeat => {
         if paper.last_move is some((from, to)) { paper.write(paper.after_move(from, to)) }

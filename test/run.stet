@@ -71,6 +71,14 @@ fn main() {
     [("s", "escape back")],
   )
 
+  // A design for the longest survey, from a proposal whose total is far out.
+  (down, up, end) = ("\x1b[B", "\x1b[A", "\x1b[F")
+  play("versine,proposed\n0,\n" + "-9000,9999\n".repeat(1998) + "0,\n", [
+    ("d1{down}{down}2{end}4{up}{up}3", "a circle of -9005 mm"),
+    ("\r", "Sum 1 closes at 0"),
+    ("u", "Sum 1 ends at 37960002"),
+  ])
+
   // The largest sums that a survey can have.
   play("versine,proposed\n" + "-9999,9999\n".repeat(2000), [
     ("", "Sum 2 ends at 39976002000"),
