@@ -52,6 +52,8 @@ pub type App {
   }
   // Nothing that the trainee does changes her survey.
   claim every method { @plan.stations == (old @plan).stations }
+  // Her marks stay where she put them, even through an undo or a reset.
+  claim every method except [place] { @marks == old @marks }
   // Each change to her proposal is kept for `undo`, and nothing that was kept is lost.
   claim every method except [undo, switch_to] {
     if @plan.proposed == (old @plan).proposed {
@@ -165,6 +167,25 @@ pub fn App.start_designing(edit self) { @mode = :designing }
 pub fn App.place(edit self, mark: Mark) { @marks.place(mark, @selected) }
 
 pub fn App.lay_out(edit self) {
+  claim @last_move == old @last_move
+
+  // With no preview, nothing happens. With one, she gets just what it and its sentence told her.
+  claim if old @mode is :designing {
+    match (old self).preview() {
+      none => identical(self, old self)
+      some(next) => @mode is :browsing and next == effect(old @plan, @plan) and @last_effect == next
+    }
+  }
+
+  claim if (old self).pending_design() is some(design) {
+    @plan == design.plan and (old @marks).describe(old @plan) == marks.summary(design.circle, @plan)
+  }
+
+  // The total comes right, and nothing changes at the stretch's ends or beyond them.
+  claim if old @mode is :designing and @mode is :browsing {
+    @plan.proposed.sum() == @plan.measured().sum() and @marks.enclose_changes(old @plan, @plan)
+  }
+
   design = @pending_design() else return
   @cancel()
   @commit(design.plan, "The design is laid out, with a circle of {design.circle} mm.")

@@ -1,8 +1,8 @@
 // The six marks that the trainee puts at stations, and the design that they give.
-import ./design { Design, Layout, lay_out }
+import ./design { Design, Layout, changes_only_between, lay_out }
 import ./plan { OutOfRange, Plan }
 import ./smoothing { roughness }
-import ./survey { max_versine }
+import ./survey { Versine, max_versine }
 
 // A mark's symbol is also its key.
 pub table Mark | symbol: Char {
@@ -25,7 +25,13 @@ pub fn Marks.new(plan: Plan) -> Marks {
 
 pub fn Marks.station(self, mark: Mark) -> Size? { @stations[Int(mark)] }
 
-pub fn Marks.place(edit self, mark: Mark, at: Size) { @stations[Int(mark)] = at }
+pub fn Marks.place(edit self, mark: Mark, at: Size) {
+  claim every other: Mark {
+    @station(other) == if other == mark { some(at) } else { (old self).station(other) }
+  }
+
+  @stations[Int(mark)] = at
+}
 
 pub fn Marks.symbols_at(self, at: Size) -> Text {
   Mark.all.filter(mark => @station(mark) == at).map(mark => "{mark.symbol}").join("")
@@ -36,7 +42,16 @@ pub fn Marks.most_shared(self) -> Size {
   @stations.filter_map(station => @symbols_at(try station).size).max() else 0
 }
 
+pub spec fn Marks.enclose_changes(self, before: Plan, after: Plan) -> Bool {
+  @station(:start) is some(start)
+    and @station(:end) is some(end)
+    and changes_only_between(before, after, start, end)
+}
+
 pub fn Marks.design(self, plan: Plan) -> Design {
+  claim if succeeds { result.plan.proposed.sum() == plan.measured().sum() }
+  claim if succeeds { @enclose_changes(plan, result.plan) }
+
   [some(start), some(one), some(two), some(three), some(four), some(end)] =
     @stations else fail Refusal.unplaced(Mark.all.filter(mark => @station(mark) is none))
   if not (start <= one < two <= three < four <= end) { fail Refusal.out_of_order }
@@ -49,9 +64,13 @@ pub fn Marks.design(self, plan: Plan) -> Design {
 // Says how the design would stand, or why there's none.
 pub fn Marks.describe(self, plan: Plan) -> Text {
   design = @design(plan) catch refusal { return refusal.describe() }
-  verdict = design.plan.verdict()
-  how_rough = roughness(design.plan.proposed, plan.measured())
-  "Next: a circle of {design.circle} mm, with Sum 2 ending at {verdict.second_sum}, {over_limits(verdict.over_limit)}, and roughness {how_rough}."
+  summary(design.circle, design.plan)
+}
+
+pub fn summary(circle: Versine, plan: Plan) -> Text {
+  verdict = plan.verdict()
+  how_rough = roughness(plan.proposed, plan.measured())
+  "Next: a circle of {circle} mm, with Sum 2 ending at {verdict.second_sum}, {over_limits(verdict.over_limit)}, and roughness {how_rough}."
 }
 
 fn over_limits(count: Size) -> Text {
