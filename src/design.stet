@@ -25,6 +25,15 @@ pub fn lay_out(plan: Plan, layout: Layout) -> Design {
     changes_only_between(plan, result.plan, layout.start, layout.end)
   }
 
+  claim if succeeds { result.circle == nearest_circle(plan, layout) }
+
+  // Only a design that reaches the largest versine can be refused.
+  claim if fails {
+    nearest_circle(plan, layout).abs() >= max_versine
+      or plan.proposed[layout.start].abs() == max_versine
+      or plan.proposed[layout.end].abs() == max_versine
+  }
+
   circle = Versine.of(nearest_circle(plan, layout)) else fail OutOfRange {}
   missing = shortfall(plan, layout, circle)
   first = layout.one + 1 + (layout.room() - missing.abs()) / 2
@@ -51,6 +60,36 @@ fn nearest_circle(plan: Plan, layout: Layout) -> Trial {
   (under, over) = (shortfall(plan, layout, below).abs(), shortfall(plan, layout, above).abs())
   proof one_more_millimeter(plan, layout, below, above)
   if under < over or (under == over and below.abs() < above.abs()) { below } else { above }
+}
+
+// No other circle brings the total nearer, and one that does as well is farther from 0.
+pub proof fn the_circle_is_the_best(plan: Plan, layout: Layout, other: Trial) {
+  require layout.end < plan.size()
+
+  spec best = nearest_circle(plan, layout)
+  spec lead = shortfall(plan, layout, other).abs() - shortfall(plan, layout, best).abs()
+  claim if other != best { lead > 0 or (lead == 0 and best.abs() < other.abs()) }
+
+  if other < best {
+    a_larger_circle_lacks_less(plan, layout, other, Trial(best - 1))
+    one_more_millimeter(plan, layout, Trial(best - 1), best)
+  }
+
+  if other > best {
+    a_larger_circle_lacks_less(plan, layout, Trial(best + 1), other)
+    one_more_millimeter(plan, layout, best, Trial(best + 1))
+  }
+}
+
+proof fn a_larger_circle_lacks_less(plan: Plan, layout: Layout, smaller: Trial, larger: Trial) {
+  require layout.end < plan.size() and smaller <= larger
+  decreases larger - smaller
+  claim shortfall(plan, layout, smaller) - shortfall(plan, layout, larger) >= larger - smaller
+
+  if smaller < larger {
+    a_larger_circle_lacks_less(plan, layout, smaller, Trial(larger - 1))
+    one_more_millimeter(plan, layout, Trial(larger - 1), larger)
+  }
 }
 
 // A circle that's 1 mm larger raises its own stations by 1 mm, and a transition's by 0 or 1.
@@ -138,6 +177,7 @@ fn outline(plan: Plan, layout: Layout, circle: Trial) -> List<Trial> {
 // rise, since that decides which way a half goes.
 fn transition(straight: Versine, circle: Trial, along: Int, length: Int) -> Trial {
   require 0 < along < length < max_stations
+  claim straight <= result <= circle or circle <= result <= straight
 
   scaled = straight * (length - along) + circle * along
   Trial(scaled.sign() * ((2 * scaled.abs() + length - 1) / (2 * length)))
