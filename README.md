@@ -15,8 +15,8 @@ It fits a terminal of 80 by 24. For a first lesson:
 3. Press Space to pick up a millimeter, ↓ to see what it would do, and Space to put it down.
 4. Press `s` for a suggested move, and Enter to follow each one, until the plan is accepted.
 
-You can also type a station's versine and press Enter. `u` undoes, and `?` lists every key. `q`
-quits and prints the worksheet. No file is ever written.
+You can also type a station's versine and press Enter, or press `d` to lay out a whole design. `u`
+undoes, and `?` lists every key. `q` quits and prints the worksheet. No file is ever written.
 
 ## A survey
 A survey is a CSV file with a row for each station, in order. Lengths are whole millimeters. It
@@ -37,6 +37,39 @@ has 1 to 2,000 stations, and a longer one is refused at the line of its 2,001st.
 A positive shift is inward. "In" and "out" each keep to one side of the track all along the survey.
 So inward is toward the center where versines are positive, and away from it where they're negative,
 as on a reverse curve.
+
+## Laying out a design
+A design is a straight, a transition, a circle, a transition and a straight. You pick its four
+corners, and the circle's versine is worked out from the total. For a lesson on the practice curve:
+
+1. Press `d`. Choose station 1 and press `1`. Likewise put `2` at 7, `3` at 12 and `4` at 19.
+2. The Next column shows what that design would do. The sentence gives a circle of 63 mm, with Sum 2
+   ending at 94, 10 stations over their limits, and roughness 46.
+3. Try corner 3 at station 13. The circle is now 61, and Sum 2 would end nearer 0, at -44.
+4. Press Enter to lay it out. It's NOT ACCEPTED, since Sum 2 is open and 12 stations are over.
+5. Press `s`, and follow the suggestions until it's ACCEPTED.
+
+Escape leaves without changing your proposal, and one `u` takes a whole design back. To take a
+reverse or compound curve in parts, put the ends of each stretch with `[` and `]`. They begin at the
+survey's ends. All six marks are remembered until you quit.
+
+The marks have to be in the order `[` ≤ 1 < 2 ≤ 3 < 4 ≤ `]`. Then:
+- From `[` to corner 1, every station gets the versine now proposed at `[`. From corner 4 to `]`,
+  every station gets the one now proposed at `]`.
+- From corner 2 to corner 3, every station gets the circle's versine.
+- Each transition runs in a straight line between its corners' versines. Each versine is rounded to
+  the nearest millimeter, with halves toward 0.
+- The circle's versine is the whole number that, after this rounding, brings the whole survey's
+  proposed total nearest to its measured total. A tie goes to the one nearer 0.
+- What's still missing or extra is added or removed, 1 mm a station, in one unbroken run centered
+  between corners 1 and 4. If it can't be centered, it lies half a station nearer corner 1.
+
+If you measured 0 4 13 9 12 7 0, with corners at 0, 2, 4 and 6, a circle of 11 gives 0 5 11 11 11 5 0.
+That's 2 mm short of 45, where 12 would be 3 mm over, so the design is 0 5 12 12 11 5 0.
+
+If a corner is unplaced, the marks are out of order, or the circle's versine or any other would pass
+9999 either way, the sentence says so, and Enter does nothing. On 2,000 stations, the preview
+follows a key in about a hundredth of a second.
 
 ## Roughness
 Roughness adds up how much the step between neighboring versines changes, including at the joins
@@ -90,6 +123,13 @@ Proved, for every survey:
   as its sentence says.
 - The numbers for the Next column are what the pending change would do to each shift, and those for
   Moved are what the last change did.
+- After a design is laid out, the proposed total is the measured total. No versine has changed at
+  the stretch's ends or outside them.
+- Enter lays out the very design that the sentence was about, and each shift changes by its number
+  for Next. If there's no preview, Enter does nothing. A design leaves the move that `.` repeats.
+- No other circle within 9999 brings the total nearer, and a tie goes to the one nearer 0. A design
+  is only refused as too large if its circle or a straight would reach 9999 either way.
+- Placing a mark moves no other, and no other action moves any.
 - Following the suggestions ends, and only in an accepted plan. Until then, each one leaves exactly
   one fewer to go. Finding and following them can't panic, though it can run out of memory.
 - No action changes the survey. Each change to the proposal is kept, and undo brings back the plans
@@ -103,7 +143,10 @@ at the numbers and sentences that are handed to the screen. These are only teste
 - That the screen keeps a long search going, and reads keys meanwhile.
 - All that's drawn or printed, including the walkthrough. The worksheet, the three checks, both
   roughnesses and the verdict on the screen are compared with a separate working by hand, after
-  generated moves, entries and undos.
+  generated moves, entries, designs and undos. So is the sentence that previews a design.
+- A design's shape: its straights, how its transitions are rounded, and where its run of single
+  millimeters lies. That's compared with a working by hand on generated curves. Exactly which marks
+  are refused, and for which reason, is tested on examples.
 - That averaging smooths a rough curve. It can make one that's already smooth a little rougher.
 - That the suggestions end close to your proposal, with no versine beyond the highest or the lowest.
   They may not end at the closest plan. They're followed to the end on generated curves of 30 to 200
