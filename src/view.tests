@@ -384,13 +384,21 @@ fn Paper.write(edit self, take after: List<Int>) {
   (@moved, @proposed) = (@movement(after), after)
 }
 
-// `next` is the proposal that's being previewed, if there is one.
-fn Paper.expect_on(self, screen: [Text], next: List<Int>?) {
+// `next` is the proposal that's being previewed, if there is one. While she's designing, `marked`
+// has the stations of her marks.
+fn Paper.expect_on(self, screen: [Text], next: List<Int>?, marked: [Int] = []) {
   working = by_hand.work(@stations, @proposed)
   (title, moved) = if next is some(after) { ("Next", @movement(after)) } else { ("Moved", @moved) }
   top = screen.find_where(line => line.contains(" Shift {title} Limit ")) else panic("no {title}")
   for at, station in @stations {
     cells: List<Text> = [
+      List
+        .filled_by(marked.size, mark => if marked[mark] == at {
+          "[1234]"[mark..mark + 1]
+        } else {
+          ""
+        })
+        .join(""),
       "{at} {station.measured} {@proposed[at]} {working.differences[at]}",
       "{working.first_sums[at]} {working.second_sums[at]} {working.shifts[at]}",
       if moved[at] > 0 { "+{moved[at]}" } else if moved[at] < 0 { "{moved[at]}" } else { "" },
@@ -412,7 +420,7 @@ fn Paper.design(edit self, marked: [Int], screen: [Text]) {
   (circle, after) = by_hand.design(measured, @proposed, marked)
   if (after + [circle]).any(versine => versine.abs() > 9999) {
     expect screen.has("With these marks, a versine would pass 9999 mm.")
-    return @expect_on(screen, none)
+    return @expect_on(screen, none, marked)
   }
 
   working = by_hand.work(@stations, after)
@@ -426,7 +434,7 @@ fn Paper.design(edit self, marked: [Int], screen: [Text]) {
   expect screen.has(
     "Next: a circle of {circle} mm, with Sum 2 ending at {sum}, {over}, and roughness {roughness}."
   )
-  @expect_on(screen, after)
+  @expect_on(screen, after, marked)
   @write(after)
 }
 
