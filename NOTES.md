@@ -1,7 +1,9 @@
 # Notes
 
 ## Open questions about the spec
-None.
+- Should a survey be refused if no plan can meet its ranges? That's so for `out 10 to 30` at an end
+  station, which can't move, and for `out 5 to 5`, since shifts are even. For now it opens, since
+  each limit is well formed. To keep rule 5, `s` then suggests no move, and says why.
 
 ## Rules that must always hold
 1. Moving a millimeter between stations never changes my versine total, or any other station.
@@ -18,6 +20,7 @@ None.
 9. After I lay out a design, my proposed total is exactly my measured total, whatever it was before.
 10. A design changes no versine at the stretch's two ends or outside them.
 11. What the preview tells me is exactly what I get on pressing Enter.
+12. My plan is never accepted while a station's shift is outside its range.
 
 ## Other rules
 - A versine is from -9999 to 9999 mm, so that the sums can't overflow.
@@ -29,9 +32,11 @@ None.
   printed worksheet have it in full.
 - A typed versine is read as it would be in a survey, so 12.5 is refused.
 - A station's second sum adds up the first sums before it. Both sums must be 0 at the last station.
-- A limit that names one side, such as `in 10`, leaves the other side unlimited.
-- Shifts are always even, so a limit of 5 mm allows 4.
-- A limit never forces the track to move, since staying put is always allowed.
+- A limit such as `in 10` leaves the other side unlimited, unlike `in 0 to 10`.
+- Shifts are always even, so a limit of 5 mm allows 4, and `in 9 to 15` allows 10 to 14.
+- Only a range can force the track to move, so that the measured versines aren't accepted.
+- A shift that doesn't reach its range, or is to the wrong side, is "short" in the printed worksheet
+  and the walkthrough. The third check and a design's preview still count it as over its limit.
 - The help page says which way inward is where versines are negative, and that roughness counts the
   joins. It scrolls, and none of it is cut off at 80 by 24.
 - While she's designing, the title, the diagrams and the three checks are still those of her
@@ -42,6 +47,8 @@ None.
 - While a long search runs, Enter does nothing, since there's no suggestion to follow yet.
 - If the proposed total is wrong, the first suggestions add or remove single millimeters.
 - Suggestions keep each versine between the lowest and the highest that's measured or proposed.
+  Where a range forces a shift, that span widens to take in the versines of the plan that the search
+  starts from, which shifts each station as little as it can.
 - `q` quits without asking, even while a number is being typed.
 - The exit code is 0 after `q`, whether or not the plan is accepted. It's 1 for a bad survey or no
   terminal, 2 for a bad command line, and 130 after Ctrl-C.
