@@ -12,6 +12,12 @@ pub const max_stations = 2000
 pub type Versine = Int where -max_versine <= it <= max_versine
 pub type Distance = Int where it >= 0
 
+// A side's word is the one that a survey uses.
+pub table Side | word: Str {
+  inward       | "in"
+  outward      | "out"
+}
+
 // How far a station may shift. A side that has no distance is unlimited.
 pub type Limit = bridge | room(inward: Distance?, outward: Distance?)
 
