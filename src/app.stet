@@ -13,6 +13,7 @@ import ./walkthrough { Stage, Step }
 
 const welcome = "Propose smoother versines: type over them, or press a to average them. Then move millimeters between stations until all three checks pass."
 const out_of_range = "A versine has to be a whole number from -{max_versine} to {max_versine}."
+const no_plan = "There's nothing to suggest, since no plan can close and meet every limit. Shifts are even, the end stations can't move, and no versine can pass {max_versine} mm."
 
 pub type Mode =
   | browsing
@@ -205,7 +206,13 @@ pub fn App.suggest(edit self) {
   claim never panics
   claim terminates
 
-  @mode = :searching(Progress.new(@plan))
+  progress = Progress.begin(@plan) else {
+    @cancel()
+    @message = no_plan
+    return
+  }
+
+  @mode = :searching(progress)
   @keep_searching()
 }
 

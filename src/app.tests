@@ -1,5 +1,5 @@
 import ./by_hand
-import ./samples { RealSize, Samples, plan_from, real_curve }
+import ./samples { RealSize, Samples, crept_curve, plan_from, real_curve }
 
 test "suggestions reach an accepted plan in no more steps than they promised" (samples: Samples) {
   var app = App.new(plan_from(samples))
@@ -12,7 +12,12 @@ test "suggestions reach an accepted plan in no more steps than they promised" (s
   }
 
   for _ in 0..promised { app.follow() }
-  expect app.plan.is_accepted() and app.mode is :browsing
+  expect app.mode is :browsing
+  if by_hand.has_a_plan(app.plan.stations) {
+    expect app.plan.is_accepted()
+  } else {
+    expect promised == 0 and app.message == no_plan
+  }
 }
 
 fn suggestions_left(app: App) -> Int {
@@ -50,6 +55,10 @@ test "suggestions close a real curve's design" (size: RealSize, seed: u64) {
 test "suggestions close a real curve's average" (size: RealSize, seed: u64) {
   curve = real_curve(size, seed)
   follow_to_the_end(curve.with_proposed(smoothing.averaged(curve.measured())))
+}
+
+test "suggestions move a real curve clear of a platform" (size: RealSize, seed: u64) {
+  follow_to_the_end(crept_curve(size, seed))
 }
 
 test "suggestions close a curve of 200 stations, most of which are over their limits" {

@@ -35,9 +35,26 @@ fn changes(values: [Int]) -> List<Int> {
 }
 
 fn breaks(limit: Limit, shift: Int) -> Bool {
+  if limit is :range(wanted, range) {
+    is_wrong_side = if wanted is :inward { shift < 0 } else { shift > 0 }
+    return is_wrong_side or shift.abs() < range.least or shift.abs() > range.most
+  }
+
   :room(inward, outward) = limit else return shift != 0
   side = if shift > 0 { inward } else { outward }
   side is some(most) and shift.abs() > most
+}
+
+// Whether any plan is accepted, on a curve whose versines are nowhere near 9999. Each inner station
+// can then be shifted by any even number that a range can name.
+pub fn has_a_plan(stations: [Station]) -> Bool {
+  for at, station in stations {
+    is_end = at == 0 or at == stations.size - 1
+    shifts: List<Int> = if is_end { [0] } else { List.filled_by(1001, step => 2 * step - 1000) }
+    if shifts.all(shift => breaks(station.limit, shift)) { return false }
+  }
+
+  true
 }
 
 // A design's circle and versines as README.md gives them, however large they are. The marks are the

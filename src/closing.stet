@@ -1,10 +1,11 @@
 // Finds an accepted plan that's close to the trainee's proposal.
 //
-// Leaving the track alone is always accepted, so the search starts from the measured versines, and
+// The search starts from an accepted plan that leaves the track alone as far as it can, and
 // works toward the proposal through accepted plans only. Each round nudges every versine up or down
 // by at most two strides, and picks the best combination by dynamic programming. When that
 // stops helping, the stride is halved. The result is close, but isn't always the closest.
 import ./plan { Plan }
+import ./starting_plan
 import ./survey { Versine, max_stations, max_versine }
 import ./worksheet { first_sum_at, max_shift, second_sum_at }
 
@@ -78,7 +79,8 @@ fn Cost.plus(self, departure: Gap, step: Gap) -> Cost {
 }
 
 // Versines stay between the lowest and the highest that were measured or proposed, so that the
-// search doesn't close a curve by bending its ends the wrong way.
+// search doesn't close a curve by bending its ends the wrong way. A range may need more, so the
+// starting plan's versines count too.
 data Search { wanted: List<Versine>, lowest: Versine, highest: Versine }
 
 // How far a search has got. A long one is done a turn at a time, so that keys are read in between.
@@ -88,22 +90,24 @@ pub type Progress { search: Search, pub readonly best: Plan, stride: Stride }
 // A turn's rounds cover about this many stations in all, which takes a few tenths of a second.
 const stations_per_turn = 1000
 
-pub fn Progress.new(proposal: Plan) -> Progress {
-  claim result.best.stations == proposal.stations
-  claim if proposal.is_accepted() { result.is_finished() and result.best == proposal }
+// Returns none if the survey has no accepted plan to find.
+pub fn Progress.begin(proposal: Plan) -> Progress? {
+  claim if result is some(progress) { progress.best.stations == proposal.stations }
+  claim if proposal.is_accepted() {
+    result is some(progress) and progress.is_finished() and progress.best == proposal
+  }
+
   claim never panics
 
-  versines = (proposal.measured() + proposal.proposed).sorted()
+  best = if proposal.is_accepted() { proposal } else { try starting_plan.find(proposal) }
+  versines = (proposal.measured() + proposal.proposed + best.proposed).sorted()
   search = Search {
     wanted: proposal.proposed,
     lowest: versines[0],
     highest: versines[versines.size - 1],
   }
 
-  if proposal.is_accepted() { return Progress { search, best: proposal, stride: 0 } }
-
-  best = proposal.with_proposed(proposal.measured())
-  proof leaving_the_track_alone_is_accepted(best)
+  if proposal.is_accepted() { return Progress { search, best, stride: 0 } }
   Progress { search, best, stride: Stride((search.highest - search.lowest).ceil_div(2)) }
 }
 

@@ -1,7 +1,8 @@
-import ./samples { RealSize, Samples, plan_from, plan_of, real_curve }
+import ./by_hand
+import ./samples { RealSize, Samples, crept_curve, plan_from, plan_of, range, real_curve }
 
 fn accepted_plan_near(proposal: Plan) -> Plan {
-  var progress = Progress.new(proposal)
+  var progress = Progress.begin(proposal) else panic("the survey has no plan")
   while not progress.is_finished() { progress.take_turn() }
   progress.best
 }
@@ -28,10 +29,32 @@ test "the largest versines can be closed" {
   expect accepted_plan_near(plan).is_accepted()
 }
 
-test "any proposal can be closed, with no new extreme" (samples: Samples) {
+test "a range is met, even if that takes a versine beyond any that's measured or proposed" {
+  plan = plan_of([0, 15, 0], [0, 15, 0], [(1, range(:outward, 10, 30))])
+  expect accepted_plan_near(plan).proposed == [-5, 25, -5]
+}
+
+test "the shift that a range demands is spread along the curve, and leaves no kink" {
+  circle = List.filled(41, Versine(50))
+  plan = plan_of(circle, circle, [(20, range(each(survey.Side.all), 100, 120))])
+  expect accepted_plan_near(plan).proposed.all(versine => 49 <= versine <= 51)
+}
+
+test "any proposal can be closed, with no new extreme unless a range forces a shift" (
+  samples: Samples,
+) {
   plan = plan_from(samples)
+  if not by_hand.has_a_plan(plan.stations) {
+    expect Progress.begin(plan) is none
+    return
+  }
+
   closed = accepted_plan_near(plan)
-  known = plan.measured() + plan.proposed
+  var known = plan.measured() + plan.proposed
+  if samples.any(sample => not sample.limit.allows(0)) {
+    known += starting_plan.find(plan)?.proposed else panic("the search had a start")
+  }
+
   expect closed.is_accepted()
   expect closed.proposed.all(new => known.any(was => was <= new) and known.any(was => was >= new))
 }
@@ -65,7 +88,7 @@ test "no station can be shifted by 2 mm to come closer to the proposal" (
   size: RealSize,
   seed: u64,
 ) {
-  plan = real_curve(size, seed)
+  plan = if each(false, true) { crept_curve(size, seed) } else { real_curve(size, seed) }
   known = (plan.measured() + plan.proposed).sorted()
   found = accepted_plan_near(plan).proposed.map(versine => Int(versine))
   for at in 1..size - 1 {

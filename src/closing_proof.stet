@@ -155,10 +155,3 @@ proof fn a_closed_way_is_accepted(
     states_track_the_sums(search, plan, stride, way, nudged, at)
   }
 }
-
-proof fn leaving_the_track_alone_is_accepted(plan: Plan) {
-  require plan.proposed == plan.measured()
-  claim plan.is_accepted()
-
-  prove every at in 0..plan.size() { first_sum_at(plan.differences(), at) == 0 }
-}

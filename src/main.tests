@@ -85,6 +85,24 @@ test "a mistake in a file is reported with its line" {
   expect Log.lines == ["versine: line 3: versine must be whole millimeters, from -9999 to 9999"]
 }
 
+test "a bad range is refused with its line, and the examples include a range" {
+  limit = each(
+    "out 30 to 10",
+    "10 to 30",
+    "out 10 to",
+    "out -10 to 30",
+    "out 10 to 1000",
+    "out 10.5 to 30",
+    "in 5 out 10 to 30",
+  )
+  Env.arguments = ["curve.csv"]
+  Fs.files["curve.csv"] = "versine,limit\n0,\n15,\n10,{limit}\n15,\n0,\n".into_bytes()
+  expect main() == 1
+  expect Log.lines == [
+    `versine: line 4: expected a limit such as "50", "in 10 out 40", "out 10 to 30" or "bridge"`,
+  ]
+}
+
 test "a survey of 2,000 stations opens" {
   run_as_written()
   Env.arguments = ["curve.csv"]

@@ -1,7 +1,7 @@
 // Plans for the other tests to work on.
 import random
 import ./plan { Plan }
-import ./survey { Limit, Station, Versine, unlimited }
+import ./survey { Limit, Range, RangeEnd, Side, Station, Versine, unlimited }
 
 // Each station is named after its position, and is unlimited unless `limits` lists it.
 pub fn plan_of(measured: [Versine], proposed: [Versine], limits: [(Size, Limit)] = []) -> Plan {
@@ -9,6 +9,10 @@ pub fn plan_of(measured: [Versine], proposed: [Versine], limits: [(Size, Limit)]
     List.filled_by(measured.size, at => Station { name: "{at}", measured: measured[at] })
   for (at, limit) in limits { stations[at].limit = limit }
   Plan.new(stations, copy proposed)
+}
+
+pub fn range(side: Side, least: RangeEnd, most: RangeEnd) -> Limit {
+  :range(side, Range { least, most })
 }
 
 pub type SmallVersine = Int where -20 <= it <= 60
@@ -62,4 +66,14 @@ pub fn real_curve(size: Size, seed: u64) -> Plan {
   // Every curve has at least this bridge, which is three stations long.
   for at in size / 2..size / 2 + 3 { limits.push((at, :bridge)) }
   plan_of(measured, designed, limits)
+}
+
+// Such a curve, where up to four stations in a row have crept too close to a platform.
+pub fn crept_curve(size: Size, seed: u64) -> Plan {
+  curve = real_curve(size, seed)
+  var rng = random.new(seed), stations = copy curve.stations.value
+  (first, least) = (1 + rng.below(size - 5), 1 + rng.below(20))
+  limit = range(Side.all[rng.below(2)], RangeEnd(least), RangeEnd(least + 1 + rng.below(30)))
+  for at in first..=first + rng.below(4) { stations[at].limit = limit }
+  Plan.new(stations, curve.proposed)
 }

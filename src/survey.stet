@@ -9,6 +9,9 @@ pub const max_versine = 9999
 // That's 10 km at 5 m apart. It also bounds the memory that a search for suggestions needs.
 pub const max_stations = 2000
 
+// A range's ends are at most this far from the old track.
+pub const max_range = 999
+
 pub type Versine = Int where -max_versine <= it <= max_versine
 pub type Distance = Int where it >= 0
 
@@ -18,8 +21,14 @@ pub table Side | word: Str {
   outward      | "out"
 }
 
-// How far a station may shift. A side that has no distance is unlimited.
-pub type Limit = bridge | room(inward: Distance?, outward: Distance?)
+pub type RangeEnd = Int where 0 <= it <= max_range
+pub data Range { least: RangeEnd, most: RangeEnd } where least <= most
+
+// How far a station may shift, or has to.
+pub type Limit =
+  | bridge
+  | room(inward: Distance?, outward: Distance?)  // A side that has no distance is unlimited.
+  | range(Side, Range)
 
 pub const unlimited: Limit = :room(none, none)
 
@@ -30,13 +39,17 @@ pub data Station { name: Name, measured: Versine, limit: Limit = unlimited }
 
 // This is `allows` for proofs, whose numbers can be of any size.
 pub spec fn Limit.covers(self, shift: Int) -> Bool {
+  if self is :range(side, range) {
+    return range.least <= (if side is :inward { shift } else { -shift }) <= range.most
+  }
+
   :room(inward, outward) = self else return shift == 0
   not ((inward is some(most) and shift > most) or (outward is some(far) and -shift > far))
 }
 
 pub fn Limit.allows(self, shift: Int) -> Bool {
-  // The track can always stay where it is, and on a bridge it has to.
-  claim if shift == 0 { result }
+  // The track can stay where it is unless a range says otherwise, and on a bridge it has to.
+  claim if shift == 0 { result == not (self is :range(_, range) and range.least > 0) }
   claim if self is :bridge { result == (shift == 0) }
   claim result == @covers(shift)
 
@@ -45,6 +58,8 @@ pub fn Limit.allows(self, shift: Int) -> Bool {
     :room(some(inward), _) if shift > inward => false
     :room(_, some(outward)) if shift < -outward => false
     :room(_, _) => true
+    :range(:inward, range) => range.least <= shift <= range.most
+    :range(:outward, range) => -range.most <= shift <= -range.least
   }
 }
 

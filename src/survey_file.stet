@@ -2,7 +2,9 @@
 import csv
 import unicode
 import ./plan { Plan }
-import ./survey { Distance, Limit, Station, Versine, max_stations, max_versine }
+import ./survey {
+  Distance, Limit, Range, RangeEnd, Side, Station, Versine, max_stations, max_versine,
+}
 
 const columns: List<Text> = ["station", "versine", "limit", "proposed"]
 
@@ -55,8 +57,10 @@ fn cell(reader: csv.Reader, column: Str) -> Text { unicode.trim(reader.get(colum
 
 fn read_station(reader: csv.Reader, position: Size) -> Station {
   name = unicode.words(cell(reader, "station")).join(" ")
-  limit = parse_limit(cell(reader, "limit").lower_ascii())
-    else fail invalid(reader, `expected a limit such as "50", "in 10 out 40" or "bridge"`)
+  limit = parse_limit(cell(reader, "limit").lower_ascii()) else fail invalid(
+    reader,
+    `expected a limit such as "50", "in 10 out 40", "out 10 to 30" or "bridge"`,
+  )
 
   Station {
     name: if name.is_empty() { "{position}" } else { name },
@@ -75,6 +79,12 @@ fn read_versine(reader: csv.Reader, column: Str) -> Versine {
 pub fn parse_versine(text: Str) -> Versine? { Versine.of(try unicode.trim(text).to_int()) }
 
 fn parse_distance(text: Str) -> Distance? { Distance.of(try text.to_int()) }
+
+fn parse_range(first: Str, second: Str) -> Range? {
+  least = try RangeEnd.of(try first.to_int())
+  most = try RangeEnd.of(try second.to_int())
+  if least <= most { Range { least, most } } else { none }
+}
 
 fn parse_limit(text: Str) -> Limit? { limit_from(text.words().list()) }
 
@@ -112,6 +122,8 @@ fn limit_from(words: [Str]) -> Limit? {
     ["in", inward, "out", outward] | ["out", outward, "in", inward] => {
       :room(try parse_distance(inward), try parse_distance(outward))
     }
+    ["in", least, "to", most] => :range(:inward, try parse_range(least, most))
+    ["out", least, "to", most] => :range(:outward, try parse_range(least, most))
     else => none
   }
 }
@@ -125,5 +137,6 @@ pub fn limit_text(limit: Limit) -> Text {
     :room(none, some(outward)) => "out {outward}"
     :room(some(inward), some(outward)) if inward == outward => "{inward}"
     :room(some(inward), some(outward)) => "in {inward} out {outward}"
+    :range(side, range) => "{side.word} {range.least} to {range.most}"
   }
 }

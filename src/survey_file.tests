@@ -1,4 +1,4 @@
-import ./samples { RealSize, real_curve }
+import ./samples { RealSize, range, real_curve }
 
 fn refusal(text: Str) -> Text {
   _ = parse(text) catch e { return "{e.line}: {e.reason}" }
@@ -74,6 +74,22 @@ test "each way to write a limit is read from a file" {
     :room(10, 40),
     :room(0, 0),
   ]
+}
+
+test "a range is read whatever its case and spacing, with any ends from 0 to 999" {
+  plan = parse("versine,limit\n0,OUT  10 To 30\n0,in 0 to 999\n0,out 0 to 0\n0,in 999 to 999")
+  expect plan.stations.map(station => station.limit) == [
+    range(:outward, 10, 30),
+    range(:inward, 0, 999),
+    range(:outward, 0, 0),
+    range(:inward, 999, 999),
+  ]
+}
+
+test "a range is the whole of its cell" {
+  limit =
+    each("out 10 to 30 in 5", "in 1 to 2 out 1 to 2", "up 1 to 2", "in 1 or 2", "in 1 to 2 to 3")
+  expect refusal("versine,limit\n1,{limit}").starts_with("2: expected a limit")
 }
 
 test "a file with no survey in it is refused" {
