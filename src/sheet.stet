@@ -53,6 +53,9 @@ pub fn Sheet.is_over_limit(self, at: Size) -> Bool {
   not @plan.stations[at].limit.allows(@rows[at].shift)
 }
 
+// Such a station is counted among those over their limits too.
+pub fn Sheet.is_short(self, at: Size) -> Bool { @plan.stations[at].limit.is_short(@rows[at].shift) }
+
 // One of the three conditions for accepting a plan.
 pub data Check { is_met: Bool, text: Text }
 
@@ -106,7 +109,8 @@ pub fn Sheet.report(self) -> Text {
   var lines = List<List<Text>>()
   lines.push(["Station"] + Column.all.map(column => "{column.title}") + ["Limit"])
   for at, station in @plan.stations {
-    limit = limit_text(station.limit) + if @is_over_limit(at) { " (over)" } else { "" }
+    fault = if @is_short(at) { " (short)" } else if @is_over_limit(at) { " (over)" } else { "" }
+    limit = limit_text(station.limit) + fault
     lines.push([station.name] + Column.all.map(column => "{@cell(column, at)}") + [limit])
   }
 

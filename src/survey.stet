@@ -63,6 +63,18 @@ pub fn Limit.allows(self, shift: Int) -> Bool {
   }
 }
 
+// Whether a shift doesn't reach its range, or is to the wrong side.
+pub fn Limit.is_short(self, shift: Int) -> Bool {
+  // A shift that breaks a range is short unless it's beyond the far end. No other is.
+  claim result
+    == (self is :range(side, range)
+      and not @covers(shift)
+      and (if side is :inward { shift } else { -shift }) <= range.most)
+
+  :range(side, range) = self else return false
+  if side is :inward { shift < range.least } else { shift > -range.least }
+}
+
 test "a shift may reach its limit, but not pass it" {
   platform: Limit = :room(10, 40)
   expect platform.allows(10) and not platform.allows(11)

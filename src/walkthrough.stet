@@ -72,6 +72,8 @@ fn Step.meaning(self, sheet: Sheet) -> Text {
     :sum_once if is_last => ", so the track ends at an angle to the old line."
     :sum_again if is_last and answer == 0 => ", so the track ends on the old line."
     :sum_again if is_last => ", so the track ends off the old line."
+    :double if answer == 0 and sheet.is_short(@at) => ", which is short of the limit."
+    :double if sheet.is_short(@at) => ", or {sideways(answer)}, which is short of the limit."
     :double if answer == 0 => ", so the track stays where it is."
     :double if sheet.is_over_limit(@at) => ", or {sideways(answer)}, which is over the limit."
     :double => ", or {sideways(answer)}."
