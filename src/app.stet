@@ -202,7 +202,15 @@ spec fn App.is_guided(self) -> Bool {
 }
 
 pub fn App.suggest(edit self) {
-  claim @plan == old @plan and (@is_guided() or @mode is :searching(_))
+  claim @plan == old @plan
+
+  // She's only left without suggestions if no plan at all could be accepted.
+  claim if @plan.has_impossible_limits() {
+    @mode is :browsing and @message == no_plan
+  } else {
+    @is_guided() or @mode is :searching(_)
+  }
+
   claim never panics
   claim terminates
 

@@ -90,8 +90,8 @@ pub type Progress { search: Search, pub readonly best: Plan, stride: Stride }
 // A turn's rounds cover about this many stations in all, which takes a few tenths of a second.
 const stations_per_turn = 1000
 
-// Returns none if the survey has no accepted plan to find.
 pub fn Progress.begin(proposal: Plan) -> Progress? {
+  claim (result is none) == proposal.has_impossible_limits()
   claim if result is some(progress) { progress.best.stations == proposal.stations }
   claim if proposal.is_accepted() {
     result is some(progress) and progress.is_finished() and progress.best == proposal

@@ -33,11 +33,12 @@ fn Gate.bend(self, side: Side) -> Int {
   if side is :inward { max_versine - @measured } else { max_versine + @measured }
 }
 
+pub spec fn Gate.admits(self, offset: Int) -> Bool { @low <= offset <= @high }
+
 // Whether a line is within each of the gates, and leaves its versine in range.
 pub spec fn passes(line: [Offset], gates: [Gate]) -> Bool {
-  gates.size <= line.size and every at, gate in gates {
-    gate.low <= line[at] <= gate.high and bends_in_range(line, gate, at)
-  }
+  gates.size <= line.size
+    and every at, gate in gates { gate.admits(line[at]) and bends_in_range(line, gate, at) }
 }
 
 spec fn bends_in_range(line: [Offset], gate: Gate, at: Int) -> Bool {
@@ -88,8 +89,8 @@ fn Gate.narrowed_after(self, earlier: [Gate]) -> Gate? {
   proved require earlier.size <= max_gates and are_narrowed(earlier)
   claim if result is some(gate) { are_narrowed(earlier + [gate]) and gate.is_within(self) }
   claim every line: List<Offset> {
-    if passes(line, earlier) and earlier.size < line.size and @low <= line[earlier.size] <= @high {
-      result is some(gate) and gate.low <= line[earlier.size] <= gate.high
+    if passes(line, earlier) and earlier.size < line.size and @admits(line[earlier.size]) {
+      result is some(gate) and gate.admits(line[earlier.size])
     }
   } by {
     if earlier.size >= 2 { a_line_that_passes_is_in_reach(line, earlier) }
@@ -117,7 +118,7 @@ fn pick_line(gates: [Gate]) -> List<Offset> {
   for at in reverse 0..last {
     invariant line.size == gates.size and are_narrowed(gates[..at + 1])
     invariant if at < last { clears_both(gates[..at + 1], line[at], line[at + 1]) }
-    invariant every i in at..gates.size { gates[i].low <= line[i] <= gates[i].high }
+    invariant every i in at..gates.size { gates[i].admits(line[i]) }
     invariant every i in at + 1..gates.size { bends_in_range(line, gates[i], i) }
 
     line[at] = offset_before(gates[..at + 2], line[at + 1], line.get(at + 2))
@@ -130,7 +131,7 @@ fn pick_line(gates: [Gate]) -> List<Offset> {
 fn offset_before(gates: [Gate], next: Offset, beyond: Offset?) -> Offset {
   proved require 2 <= gates.size <= max_gates and are_narrowed(gates)
   spec end = gates.size - 1
-  proved require gates[end].low <= next <= gates[end].high
+  proved require gates[end].admits(next)
   proved require if beyond is some(after) { clears_both(gates, next, after) }
   claim clears_both(gates[..end], result, next)
   claim if beyond is some(after) {

@@ -19,6 +19,16 @@ pub proof fn fixed_track_stays_put(plan: Plan, at: Size) {
   }
 }
 
+// Track that has crept too close to a platform is never left there, or moved too far from it.
+pub proof fn a_range_is_always_met(plan: Plan, at: Size) {
+  require plan.is_accepted() and at < plan.size()
+
+  spec shift = plan.rows()[at].shift
+  claim if plan.stations[at].limit is :range(side, range) {
+    range.least <= shift.abs() <= range.most and (shift == 0 or (shift > 0) == (side is :inward))
+  }
+}
+
 // Shifting a station inward takes that much off its versine, and shifting either end of the string
 // adds half as much. Both sides are doubled, to keep to whole numbers.
 pub proof fn remeasuring_gives_the_proposal(plan: Plan, at: Size) {

@@ -111,3 +111,14 @@ pub fn Plan.is_accepted(self) -> Bool {
 
   @verdict() == Verdict { first_sum: 0, second_sum: 0, over_limit: 0 }
 }
+
+pub spec fn Plan.has_a_range(self) -> Bool {
+  any station in @stations { station.limit is :range(_, _) }
+}
+
+// Whether nothing that could be proposed for this survey would be accepted.
+pub spec fn Plan.has_impossible_limits(self) -> Bool {
+  every other: Plan {
+    if other.stations == @stations { not other.is_accepted() }
+  }
+}

@@ -1,27 +1,50 @@
 // Finds an accepted plan for the search to start from, whatever the trainee has proposed.
-import ./corridor { Gate, Offset }
+import ./corridor { Gate, Offset, passes }
 import ./plan { Plan }
 import ./survey { Limit, Versine }
-import ./worksheet { first_sum_at, max_shift }
+import ./worksheet { first_sum_at, max_shift, second_sum_at }
+
+part starting_plan_proof
 
 const old_track = Gate { measured: 0, low: 0, high: 0 }
 
-// Shifts the track only as far as its ranges demand. Returns none if no plan can meet them.
+// Shifts the track only as far as its ranges demand.
 pub fn find(plan: Plan) -> Plan? {
+  claim if result is some(found) { found.is_accepted() and found.stations == plan.stations }
+  claim (result is none) == plan.has_impossible_limits()
+  claim plan.has_a_range() or (result is some(found) and found.proposed == plan.measured())
+  claim never panics
+
   left_alone = plan.with_proposed(plan.measured())
+  proof leaving_the_track_alone_is_accepted(left_alone)
   if left_alone.is_accepted() { return left_alone }
 
-  line = try corridor.line_through(gates_for(plan))
-  plan.with_proposed(List.filled_by(plan.size(), at => {
+  gates = gates_for(plan)
+  prove every other: Plan {
+    if other.stations == plan.stations and other.is_accepted() { passes(line_of(other), gates) }
+  } by {
+    an_accepted_plan_passes(other, gates)
+  }
+
+  line = try corridor.line_through(gates)
+  found = plan.with_proposed(List.filled_by(plan.size(), at => {
     Versine(plan.stations[at].measured + line[at] - 2 * line[at + 1] + line[at + 2])
   }))
+
+  proof a_line_that_passes_is_accepted(line, gates, found)
+  found
 }
 
 fn gates_for(plan: Plan) -> List<Gate> {
+  claim are_gates_for(result, plan)
+
   [old_track] + List.filled_by(plan.size(), at => gate_for(plan, at)) + [old_track]
 }
 
 fn gate_for(plan: Plan, at: Size) -> Gate {
+  proved require at < plan.size()
+  claim is_gate_for(result, plan, at)
+
   station = plan.stations[at]
   (lowest, highest) = shifts_within(station.limit)
 
@@ -41,12 +64,4 @@ fn shifts_within(limit: Limit) -> (Int, Int) {
     :range(:inward, range) => (range.least, range.most)
     :range(:outward, range) => (-range.most, -range.least)
   }
-}
-
-pub proof fn leaving_the_track_alone_is_accepted(plan: Plan) {
-  require plan.proposed == plan.measured()
-  require every station in plan.stations { station.limit is not :range(_, _) }
-  claim plan.is_accepted()
-
-  prove every at in 0..plan.size() { first_sum_at(plan.differences(), at) == 0 }
 }

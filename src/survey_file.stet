@@ -113,6 +113,14 @@ fn limit_from(words: [Str]) -> Limit? {
     }
   }
 
+  claim every side: Side, range: Range {
+    (result == Limit.range(side, range))
+      == (words is [word, least, "to", most]
+        and word == side.word
+        and least.to_int() == range.least
+        and most.to_int() == range.most)
+  }
+
   match words {
     [] => survey.unlimited
     ["bridge"] => :bridge
