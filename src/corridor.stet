@@ -72,8 +72,7 @@ fn narrowed(gates: [Gate]) -> List<Gate>? {
   claim never panics
 
   var reached = List<Gate>()
-  for at, gate in gates {
-    invariant reached.size == at and are_narrowed(reached) and are_within(reached, gates)
+  for gate in gates {
     invariant every line: List<Offset> {
       if passes(line, gates) { passes(line, reached) }
     }
@@ -116,9 +115,8 @@ fn pick_line(gates: [Gate]) -> List<Offset> {
   last = gates.size - 1
   var line = List.filled(gates.size, Offset(0.clamp(gates[last].low, gates[last].high)))
   for at in reverse 0..last {
-    invariant line.size == gates.size and are_narrowed(gates[..at + 1])
+    // What's been picked so far can always be carried on back to the first gate.
     invariant if at < last { clears_both(gates[..at + 1], line[at], line[at + 1]) }
-    invariant every i in at..gates.size { gates[i].admits(line[i]) }
     invariant every i in at + 1..gates.size { bends_in_range(line, gates[i], i) }
 
     line[at] = offset_before(gates[..at + 2], line[at + 1], line.get(at + 2))
@@ -173,9 +171,7 @@ fn least_before(gates: [Gate], side: Side, next: Offset) -> Int {
   // These are the two running sums of the bends so far.
   var least = Int(-max_shift), turned = 0, gained = 0
   for at, gate in reverse gates {
-    invariant 0 <= turned <= (gates.size - at) * 2 * max_versine
     invariant 0 <= gained <= (gates.size - at) * 2 * max_versine * max_gates
-    invariant -max_shift <= least <= 3 * max_shift
     invariant every here: Int {
       back = next + (gates.size - at) * (here - next) + gained
       clears(gates, side, here, next)

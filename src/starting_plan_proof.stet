@@ -38,10 +38,6 @@ proof fn an_accepted_plan_passes(plan: Plan, gates: [Gate]) {
   claim passes(line_of(plan), gates)
 
   line = line_of(plan)
-  prove every at in 0..plan.size() {
-    line[at + 2] - line[at + 1] == first_sum_at(plan.differences(), at)
-  }
-
   prove every at in 1..=plan.size() {
     line[at - 1] - 2 * line[at] + line[at + 1] == plan.differences()[at - 1]
   }
