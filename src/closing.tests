@@ -59,6 +59,19 @@ test "any proposal can be closed, with no new extreme unless a range forces a sh
   expect closed.proposed.all(new => known.any(was => was <= new) and known.any(was => was >= new))
 }
 
+// Most generated surveys have a range, so the test above seldom gets a long one with none.
+test "with no range, any proposal can be closed with no new extreme" (samples: Samples) {
+  var plain = copy samples
+  for at, sample in samples {
+    if sample.limit is :range(_, _) { plain[at].limit = survey.unlimited }
+  }
+
+  plan = plan_from(plain)
+  (closed, known) = (accepted_plan_near(plan), (plan.measured() + plan.proposed).sorted())
+  expect closed.is_accepted()
+  expect closed.proposed.all(versine => known[0] <= versine <= known[known.size - 1])
+}
+
 test "on a short curve, trying every shift finds nothing closer" {
   wanted: List<Versine> = [each(0, 3), each(2, 5, 8), each(4, 7), each(3, 6), each(0, 2)]
   plan = plan_of([0, 9, 1, 10, 0], wanted, [(2, :room(4, 2))])

@@ -65,6 +65,15 @@ fn main() {
     ("s", "to go"),
   ])
 
+  // The longest survey, where every inner station has to move, and by the most that a range can
+  // ask.
+  ranges = "44,out 998 to 999\n57,in 998 to 999\n".repeat(999)
+  play("versine,limit\n0,\n{ranges}0,\n", [
+    ("", "Over the limit at 1,998 stations"),
+    ("s", "to go"),
+  ])
+  play("versine,limit\n0,\n{ranges}0,in 2 to 4\n", [("s", "nothing to suggest")])
+
   // One mistyped versine makes this search take many minutes, and q mustn't wait for it.
   play(
     "versine,proposed\n" + "44,\n57,\n".repeat(333) + "50,9999\n57,\n" + "44,\n0,\n".repeat(666),
