@@ -31,12 +31,21 @@ has 1 to 2,000 stations, and a longer one is refused at the line of its 2,001st.
 |-|-|-|
 | `versine` | The measured versine | It's required |
 | `station` | A name | Stations are numbered from 0 |
-| `limit` | The largest shift: `50` either way, `in 10`, `out 40` or both of those. `bridge` allows no shift | Unlimited |
+| `limit` | The largest shift: `50` either way, `in 10`, `out 40` or both of those. `bridge` allows no shift. A range, `out 10 to 30` or `in 10 to 30`, gives the least shift too | Unlimited |
 | `proposed` | A versine to start from | The measured one |
 
 A positive shift is inward. "In" and "out" each keep to one side of the track all along the survey.
 So inward is toward the center where versines are positive, and away from it where they're negative,
 as on a reverse curve.
+
+With a range, the shift has to be to that side, by at least the first number and at most the second.
+Both are from 0 to 999, and the first can't be the larger. So `in 0 to 30` lets the track stay or go
+inward, but not outward. A range is the whole of its cell. A shift outside it counts as over its
+limit, but if it doesn't reach the range, or is to the wrong side, the printed worksheet and the
+walkthrough call it "short".
+
+Some ranges can't be met by any plan, since shifts are even, the first and last stations can't move,
+and no versine can pass 9999. Such a survey still opens, and `s` says that there's nothing to suggest.
 
 ## Laying out a design
 A design is a straight, a transition, a circle, a transition and a straight. You pick its four
@@ -112,6 +121,8 @@ Proved, for every survey:
 - Each shift is twice the second running sum of the differences.
 - A plan is accepted exactly when both sums end at zero and every shift is within its limit. The
   verdict has both sums' ends, and the exact number of stations that are over their limits.
+- A plan is never accepted while a shift is outside its range. A shift is judged short exactly when
+  it's outside a range, and not beyond its far end.
 - Roughness follows the rule above. It's never less than the gap between the proposed and the
   measured versine at either end, so a jump at a join can't score 0.
 - A plan is called plain ACCEPTED exactly when it's accepted and less rough than the survey, with
@@ -132,6 +143,8 @@ Proved, for every survey:
 - Placing a mark moves no other, and no other action moves any.
 - Following the suggestions ends, and only in an accepted plan. Until then, each one leaves exactly
   one fewer to go. Finding and following them can't panic, though it can run out of memory.
+- If your plan isn't accepted, you get suggestions exactly when some plan for your survey would be.
+  With no range, there always is one.
 - No action changes the survey. Each change to the proposal is kept, and undo brings back the plans
   in reverse order.
 - A limit's words are read as one of the forms above, or refused. Only a blank means no limit.
@@ -148,6 +161,6 @@ at the numbers and sentences that are handed to the screen. These are only teste
   millimeters lies. That's compared with a working by hand on generated curves. Exactly which marks
   are refused, and for which reason, is tested on examples.
 - That averaging smooths a rough curve. It can make one that's already smooth a little rougher.
-- That the suggestions end close to your proposal, with no versine beyond the highest or the lowest.
-  They may not end at the closest plan. They're followed to the end on generated curves of 30 to 200
-  stations, with bridges and tight limits.
+- That the suggestions end close to your proposal, with no versine beyond the highest or the lowest
+  unless a range forces a shift. They may not end at the closest plan. They're followed to the end on
+  generated curves of 30 to 200 stations, with bridges, tight limits and ranges.
