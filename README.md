@@ -113,54 +113,69 @@ In each case the whole program needed under 25 MB. While it searches, a key wait
 second, and Escape gives the search up.
 
 ## What's checked
-Proved, for every survey:
-- Moving a millimeter changes just its two stations' versines, and keeps the total. It's refused
-  only if a versine would pass 9999 mm either way.
-- Averaging keeps the total too, and puts each versine within 1 mm of the 1-2-1 average of it and
-  its neighbors. A reset brings back the measured versines.
+These rules are proved for every survey. They're about what the program works out. Reading the file
+and the keys, and showing the answers, are only tested, as is all else in the last list below.
+
+The worksheet and the verdict:
+- A limit's words are read as one of the forms above, or refused. Only a blank means no limit.
 - Each shift is twice the second running sum of the differences.
 - A plan is accepted exactly when both sums end at zero and every shift is within its limit. The
-  verdict has both sums' ends, and the exact number of stations that are over their limits.
-- A plan is never accepted while a shift is outside its range. A shift is judged short exactly when
-  it's outside a range, and not beyond its far end.
+  three checks are given the right ends of both sums, and the right count of stations over their limits.
+- A plan is never accepted while a shift is outside its range. A shift counts as short exactly when
+  it doesn't reach its range, or is to the wrong side.
+- An accepted plan moves no bridge and neither end, and measuring the shifted track with a string
+  would give the proposed versines.
 - Roughness follows the rule above. It's never less than the gap between the proposed and the
   measured versine at either end, so a jump at a join can't score 0.
 - A plan is called plain ACCEPTED exactly when it's accepted and less rough than the survey, with
   both joins counted. It's called NOT ACCEPTED exactly when it isn't accepted, whatever its roughness.
-- An accepted plan moves no bridge and neither end, and measuring the shifted track with a string
-  would give the proposed versines.
+
+Your changes:
+- Moving a millimeter changes just its two stations' versines, and keeps the total. It's refused
+  only if a versine would pass 9999 mm either way.
 - A move leaves the track before its two stations alone, and shifts all the track beyond them alike,
   by the amount and to the side that its sentence gives. A typed versine swings the track beyond it
   as its sentence says.
+- Averaging keeps the total too, and puts each versine within 1 mm of the 1-2-1 average of it and
+  its neighbors. A reset brings back the measured versines.
 - The numbers for the Next column are what the pending change would do to each shift, and those for
   Moved are what the last change did.
-- After a design is laid out, the proposed total is the measured total. No versine has changed at
-  the stretch's ends or outside them.
-- Enter lays out the very design that the sentence was about, and each shift changes by its number
-  for Next. If there's no preview, Enter does nothing. A design leaves the move that `.` repeats.
-- No other circle within 9999 brings the total nearer, and a tie goes to the one nearer 0. A design
-  is only refused as too large if its circle or a straight would reach 9999 either way.
-- Placing a mark moves no other, and no other action moves any.
-- Following the suggestions ends, and only in an accepted plan. Until then, each one leaves exactly
-  one fewer to go. Finding and following them can't panic, though it can run out of memory.
-- If your plan isn't accepted, you get suggestions exactly when some plan for your survey would be.
-  With no range, there always is one.
 - No action changes the survey. Each change to the proposal is kept, and undo brings back the plans
   in reverse order.
-- A limit's words are read as one of the forms above, or refused. Only a blank means no limit.
 
-The proofs start from the survey as it was read, and from the actions that the keys call. They end
-at the numbers and sentences that are handed to the screen. These are only tested:
-- Reading a file into rows, cells and words.
+Designs:
+- After a design is laid out, the proposed total is the measured total. No versine has changed at
+  the stretch's ends or outside them.
+- Enter lays out the very design that was previewed, and each shift changes by its number in the
+  Next column. If there's no preview, Enter does nothing.
+- No other circle within 9999 brings the total nearer, and a tie goes to the one nearer 0. This
+  assumes that the design's shape is right, which is only tested.
+- The marks only move when you place one. A design doesn't change which move `.` repeats.
+
+Suggestions:
+- If your plan isn't accepted, you get suggestions exactly when some plan for your survey would be.
+  With no range, there always is one.
+- Each suggestion that you follow leaves exactly one fewer to go, and the last leaves an accepted
+  plan.
+- Finding and following them can't crash, unless memory runs out.
+
+These are only tested:
+- Reading a file into stations, with their names, their versines and the words of their limits.
 - Which action each key calls, and which stations and versine it means.
+- That the rest of the program doesn't crash.
 - That the screen keeps a long search going, and reads keys meanwhile.
-- All that's drawn or printed, including the walkthrough. The worksheet, the three checks, both
-  roughnesses and the verdict on the screen are compared with a separate working by hand, after
-  generated moves, entries, designs and undos. So is the sentence that previews a design.
-- A design's shape: its straights, how its transitions are rounded, and where its run of single
-  millimeters lies. That's compared with a working by hand on generated curves. Exactly which marks
-  are refused, and for which reason, is tested on examples.
+- All that's drawn or printed, including the walkthrough, which stations are labeled "short", and
+  the numbers in the sentence that previews a design. That sentence, the worksheet, the three checks,
+  both roughnesses and the verdict on the screen are compared with a separate working by hand, after
+  generated moves, entries, designs and undos.
+- A design's shape: that its straights, transitions and circle lie between the corners that you
+  marked, how its transitions are rounded, and where its run of single millimeters lies. That's
+  compared with a working by hand on generated curves.
+- That a mark's key moves no other mark, and that you get a design whenever your marks allow one.
+  Only part of that is proved: once the marks have been found in order, a design is only refused if
+  its circle or a straight would reach 9999 either way.
 - That averaging smooths a rough curve. It can make one that's already smooth a little rougher.
 - That the suggestions end close to your proposal, with no versine beyond the highest or the lowest
-  unless a range forces a shift. They may not end at the closest plan. They're followed to the end on
-  generated curves of 30 to 200 stations, with bridges, tight limits and ranges.
+  that's measured or proposed, unless a range forces a shift. They may not end at the closest plan.
+  They're followed to the end on generated curves of 30 to 200 stations, with bridges, tight limits
+  and ranges.
