@@ -36,3 +36,61 @@ README.md or NOTES.md allows each of these, but they could hurt a trainee.
    stations, 47 s at 1,000 and 56 s at 2,000. About 900 suggestions then remained, where retyping one
    number would do. README.md gives waits of up to 23 minutes, which I didn't rerun. With no slip,
    `s` took under 8 s at those sizes, after a design or with ranges.
+
+## 2027-01-08, at a150dba: one bug
+
+### Bug: after a slip of 1 mm, the suggestions shift the track by over a meter
+This survey has 201 stations and no limits. It's a curve of 60 mm, on which every fourth station
+from 10 to 190 lies 10 mm out of line.
+
+    awk -v n=200 'BEGIN { print "versine"; for (i = 0; i <= n; i++) {
+      e = i < n - i ? i : n - i; v = e < 2 ? 0 : e < 14 ? 5 * (e - 2) : 60
+      if (e >= 9) v += i % 4 == 2 ? 10 : i % 2 ? -5 : 0
+      print v } }' > tmp/survey.csv
+
+1. Press `d`, put the corners at 2, 14, 186 and 198, and press Enter. It's ACCEPTED.
+2. Move 1 mm from station 100 to 101. Sum 2 ends at -1, and no shift is beyond 10 mm.
+3. Press `s`, and follow the suggestions to the end.
+
+**The right answer** is a plan about as close as the one she gets by moving that millimeter back.
+The screen says that `s` looks for "an accepted plan that's close to your proposal", and README.md
+says that the suggestions end close to it.
+
+**What it did:** it ended at a plan that's ACCEPTED, but takes more moves, is rougher, and shifts the
+track over a hundred times as far.
+
+| | Moves | Largest shift | Stations shifted over 100 mm | Roughness |
+|-|-|-|-|-|
+| Moving it back | 1 | 10 mm | 0 | 20 |
+| Following `s` | 15 | 1,288 mm outward, at station 107 | 166 | 32 |
+
+README.md allows that it may not be the closest plan, and each versine is within 1 mm of hers. I
+count it all the same, since a track that's 1.3 m from the one she proposed isn't close to it.
+
+With a bridge at station 60, it took 6 moves and shifted the track by 342 mm. With a limit of `50`
+at every station, it found the one move. On shorter curves of this shape, it shifted the track by
+70 mm at `n=100`, and found the one move at `n=80`.
+
+### What I tried
+All of it was on the built program, in a terminal. Only the first item showed a bug.
+- 300 uneven curves of 30 to 800 stations, each with an accepted plan that was loaded, or reached
+  by following `s` after averaging or a design. After one move of 1 mm, 44 needed more than one
+  suggestion, and all of those had 100 stations or more. The worst took 41, and shifted the track by
+  4.6 m. Some had a limit of `250` at most stations, or bridges and ranges.
+- 100 random sessions of moves by mouse, repeats, typing with Backspace, Escape and undo, half with
+  NO_COLOR. Every cell on the screen, Next, Moved, the proposed roughness and each equation of the
+  walkthrough matched a separate working.
+- Ctrl-Z and `fg` in the middle of a number. SIGTERM, SIGHUP and SIGINT, which all print the
+  worksheet. Pasting, the mouse wheel, Tab, and 30 keys and Escape during a search of 2,000 stations.
+- Screens of 40 to 80 columns, and shifts of eight digits.
+- Spreadsheet exports in UTF-16 and Latin-1, or with semicolons, bare CRs, or an empty last row or
+  column. Also `0x10`, `1e2`, and two surveys in one file. Each is refused with a message.
+
+### For the owner to decide
+1. **Should a shortened name keep the part that tells it from the others?** With names such as
+   `Up Main km 112+010 left rail` and a limit of `out 10 to 30`, every row reads
+   `Up Main k…left rail` at 80 columns. NOTES.md allows that, but she can't then see at which
+   station she's putting a corner.
+2. **Should ↓ finish a typed versine?** At station 1, typing `10`, ↓, `20` and Enter, as in a
+   spreadsheet, proposes 1020 at station 1, though the highlight has moved to station 2. The sentence
+   does show it, and `u` takes it back.
