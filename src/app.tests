@@ -1,5 +1,6 @@
 import ./by_hand
-import ./samples { RealSize, Samples, crept_curve, plan_from, real_curve }
+import ./samples { RealSize, Samples, crept_curve, plan_from, plan_of, real_curve }
+import ./sheet
 
 test "suggestions reach an accepted plan in no more steps than they promised" (samples: Samples) {
   var app = App.new(plan_from(samples))
@@ -65,4 +66,55 @@ test "suggestions close a curve of 200 stations, most of which are over their li
   curve = real_curve(200, 200)
   expect curve.verdict().over_limit > 100
   follow_to_the_end(curve)
+}
+
+// Follows every suggestion. Returns how many there were, and the plan that they end at.
+fn suggested(start: Plan) -> (Int, Plan) {
+  var app = App.new(start), followed = 0
+  app.suggest()
+  while app.mode is :searching(_) { app.keep_searching() }
+  while app.mode is :suggesting(_) {
+    app.follow()
+    followed += 1
+  }
+
+  (followed, app.plan)
+}
+
+fn working(plan: Plan) -> by_hand.Working {
+  by_hand.work(plan.stations, plan.proposed.map(versine => Int(versine)))
+}
+
+// The accepted design for a curve of 201 stations, on which every fourth lies 10 mm out of line.
+fn long_design(limit_at_60: survey.Limit) -> Plan {
+  designed = List.filled_by(201, at => survey.Versine((5 * (min(at, 200 - at) - 2)).clamp(0, 60)))
+  measured = List.filled_by(201, at => {
+    survey.Versine(designed[at] + if 9 <= at <= 191 { [0, -5, 10, -5][at % 4] } else { 0 })
+  })
+
+  plan_of(measured, designed, [(60, limit_at_60)])
+}
+
+test "a stray move on a long curve takes one suggestion" {
+  var plan = long_design(each(survey.unlimited, survey.Limit.bridge))
+  expect plan.is_accepted() and plan.measured().sum() == 11040
+  plan.move_millimeter(100, 101)
+  (count, end) = suggested(plan)
+  expect count == 1 and sheet.outcome(end) == "ACCEPTED"
+  expect working(end).shifts.all(shift => shift.abs() <= 12)
+}
+
+test "a stray millimeter on a long curve is taken off again" {
+  var plan = long_design(survey.unlimited)
+  plan.propose(100, 61)
+  (count, end) = suggested(plan)
+  expect count == 1 and end == long_design(survey.unlimited)
+}
+
+test "three stray moves on a long curve leave the track near its design" {
+  var plan = long_design(each(survey.unlimited, survey.Limit.bridge))
+  for from in [50, 100, 150] { plan.move_millimeter(from, from + 1) }
+  (count, end) = suggested(plan)
+  expect count <= 3 and sheet.outcome(end) == "ACCEPTED"
+  expect working(end).shifts.all(shift => shift.abs() <= 20)
 }
