@@ -211,6 +211,13 @@ pub fn App.suggest(edit self) {
     @is_guided() or @mode is :searching(_)
   }
 
+  // If one millimeter would put her plan right, she gets just one suggestion.
+  claim every change: Change, after: Plan {
+    if change.mends(@plan, after) and not @plan.is_accepted() {
+      @mode is :suggesting(goal) and suggestion.distance(@plan.proposed, goal.proposed) == 1
+    }
+  }
+
   claim never panics
   claim terminates
 

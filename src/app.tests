@@ -1,5 +1,6 @@
+import random
 import ./by_hand
-import ./samples { RealSize, Samples, crept_curve, plan_from, plan_of, real_curve }
+import ./samples { RealSize, Samples, crept_curve, plan_from, plan_of, real_curve, settled_curve }
 import ./sheet
 
 test "suggestions reach an accepted plan in no more steps than they promised" (samples: Samples) {
@@ -117,4 +118,48 @@ test "three stray moves on a long curve leave the track near its design" {
   (count, end) = suggested(plan)
   expect count <= 3 and sheet.outcome(end) == "ACCEPTED"
   expect working(end).shifts.all(shift => shift.abs() <= 20)
+}
+
+test "any slip of one millimeter takes one suggestion" (
+  size: RealSize,
+  seed: u64,
+  first: u8,
+  gap: u8,
+) {
+  var plan = settled_curve(size, seed)
+  at = first % size
+  match each(-1, 0, 1) {
+    0 => plan.move_millimeter(at, (at + 1 + gap % (size - 1)) % size)
+    added => plan.propose(at, survey.Versine(plan.proposed[at] + added))
+  }
+
+  (count, end) = suggested(plan)
+  expect count == 1 and working(end).is_accepted()
+}
+
+// The most that any station's shift differs between two plans.
+fn widest_gap(plan: Plan, other: Plan) -> Int {
+  (shifts, others) = (working(plan).shifts, working(other).shifts)
+  List.filled_by(shifts.size, at => (shifts[at] - others[at]).abs()).max() else 0
+}
+
+test "after a few slips, the suggestions end as near her shifts as taking them back would" (
+  size: RealSize,
+  seed: u64,
+) {
+  settled = settled_curve(size, seed)
+  expect settled.is_accepted()
+
+  var plan = copy settled, rng = random.new(seed)
+  slips = 2 + rng.below(4)
+  for _ in 0..slips {
+    gap = 1 + rng.below(4)
+    at = rng.below(size - gap)
+    (from, to) = if rng.below(2) == 0 { (at, at + gap) } else { (at + gap, at) }
+    plan.move_millimeter(from, to)
+  }
+
+  (count, end) = suggested(plan)
+  expect working(end).is_accepted()
+  expect widest_gap(plan, end) <= widest_gap(plan, settled) and count <= slips
 }

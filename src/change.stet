@@ -28,6 +28,14 @@ pub spec fn Change.leads(self, plan: Plan, after: Plan) -> Bool {
     and every at, now in after.proposed { now == plan.proposed[at] + @added_at(plan, at) }
 }
 
+// Whether this moves, adds or removes just one millimeter, and leaves an accepted plan.
+pub spec fn Change.mends(self, plan: Plan, after: Plan) -> Bool {
+  @fits(plan) and @leads(plan, after) and after.is_accepted() and match self {
+    :move(_, _) => true
+    :propose(at, _) => @added_at(plan, at).abs() == 1
+  }
+}
+
 // How much farther inward a change puts one station. The track swings out by 2 mm a station after
 // one that loses a millimeter, and in by as much after one that gains it.
 pub spec fn Change.shift_at(self, plan: Plan, at: Int) -> Int {

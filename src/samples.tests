@@ -77,3 +77,25 @@ pub fn crept_curve(size: Size, seed: u64) -> Plan {
   for at in first..=first + rng.below(4) { stations[at].limit = limit }
   Plan.new(stations, curve.proposed)
 }
+
+// An uneven curve with a design that's accepted, and may shift the track by most of a meter. It has
+// no limits, a few or many, and each leaves the design little or no room.
+pub fn settled_curve(size: Size, seed: u64) -> Plan {
+  var rng = random.new(seed), limits = List<(Size, Limit)>()
+  designed = real_curve(size, seed).proposed
+  var measured = designed.map(versine => Int(versine))
+  (drift, percent_limited) = (rng.below(9) - 4, [0, 0, 3, 30][rng.below(4)])
+  for at in 1..size - 1 {
+    offset = drift * min(at, size - 1 - at) + rng.below(9) - 4
+    measured[at - 1] -= offset
+    measured[at] += 2 * offset
+    measured[at + 1] -= offset
+    if rng.below(100) >= percent_limited { continue }
+    (side, reach) = (if offset > 0 { Side.inward } else { Side.outward }, 2 * offset.abs())
+    most = RangeEnd(reach + rng.below(4))
+    kinds: List<Limit> = [:room(most, most), range(side, RangeEnd(reach), most)]
+    limits.push((at, if offset == 0 { :bridge } else { kinds[rng.below(2)] }))
+  }
+
+  plan_of(measured.map(versine => Versine(versine)), designed, limits)
+}
