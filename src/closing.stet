@@ -1,11 +1,16 @@
 // Finds an accepted plan that's close to the trainee's proposal.
 //
-// The search starts from an accepted plan that leaves the track alone as far as it can, and
+// If one millimeter puts the proposal right, there's nothing to search for.
+//
+// Otherwise it starts from an accepted plan that leaves the track alone as far as it can, and
 // works toward the proposal through accepted plans only. Each round nudges every versine up or down
 // by at most two strides, and picks the best combination by dynamic programming. When that
 // stops helping, the stride is halved. The result is close, but isn't always the closest.
+import ./change { Change }
 import ./plan { Plan }
+import ./repair
 import ./starting_plan
+import ./suggestion { distance }
 import ./survey { Versine, max_stations, max_versine }
 import ./worksheet { first_sum_at, max_shift, second_sum_at }
 
@@ -83,6 +88,15 @@ fn Cost.plus(self, departure: Gap, step: Gap) -> Cost {
 // starting plan's versines count too.
 data Search { wanted: List<Versine>, lowest: Versine, highest: Versine }
 
+fn Search.new(proposal: Plan, first: Plan) -> Search {
+  proved require first.stations == proposal.stations
+  claim result.suits(first)
+  claim never panics
+
+  versines = (proposal.measured() + proposal.proposed + first.proposed).sorted()
+  Search { wanted: proposal.proposed, lowest: versines[0], highest: versines[versines.size - 1] }
+}
+
 // How far a search has got. A long one is done a turn at a time, so that keys are read in between.
 pub type Progress { search: Search, pub readonly best: Plan, stride: Stride }
   claim @best.is_accepted() and @search.suits(@best)
@@ -97,18 +111,28 @@ pub fn Progress.begin(proposal: Plan) -> Progress? {
     result is some(progress) and progress.is_finished() and progress.best == proposal
   }
 
-  claim never panics
-
-  best = if proposal.is_accepted() { proposal } else { try starting_plan.find(proposal) }
-  versines = (proposal.measured() + proposal.proposed + best.proposed).sorted()
-  search = Search {
-    wanted: proposal.proposed,
-    lowest: versines[0],
-    highest: versines[versines.size - 1],
+  claim every change: Change, after: Plan {
+    if change.mends(proposal, after) and not proposal.is_accepted() {
+      result is some(progress)
+        and progress.is_finished()
+        and distance(proposal.proposed, progress.best.proposed) == 1
+    }
   }
 
-  if proposal.is_accepted() { return Progress { search, best, stride: 0 } }
+  claim never panics
+
+  if proposal.is_accepted() { return Progress.finished(proposal, proposal) }
+  if repair.find(proposal) is some(repaired) { return Progress.finished(proposal, repaired) }
+
+  best = try starting_plan.find(proposal)
+  search = Search(proposal, best)
   Progress { search, best, stride: Stride((search.highest - search.lowest).ceil_div(2)) }
+}
+
+fn Progress.finished(proposal: Plan, take best: Plan) -> Progress {
+  proved require best.is_accepted() and best.stations == proposal.stations
+
+  Progress { search: Search(proposal, best), best, stride: 0 }
 }
 
 pub fn Progress.is_finished(self) -> Bool { @stride == 0 }

@@ -39,7 +39,7 @@ pub proof fn remeasuring_gives_the_proposal(plan: Plan, at: Size) {
       + shift_at(plan.rows(), at + 1)
 }
 
-proof fn first_sum_after(change: Change, plan: Plan, after: Plan, at: Size) {
+pub proof fn first_sum_after(change: Change, plan: Plan, after: Plan, at: Size) {
   require change.fits(plan) and change.leads(plan, after) and at < plan.size()
   claim first_sum_at(after.differences(), at) - first_sum_at(plan.differences(), at)
     == match change {

@@ -82,6 +82,21 @@ pub proof fn a_suggestion_is_one_closer(plan: Plan, goal: [Versine], change: Cha
   }
 }
 
+pub proof fn one_millimeter_is_one_suggestion(plan: Plan, change: Change, after: Plan) {
+  require change.mends(plan, after)
+  claim distance(plan.proposed, after.proposed) == 1
+
+  match change {
+    :move(from, to) => {
+      taken = plan.proposed.with_item_at(from, after.proposed[from])
+      prove after.proposed == taken.with_item_at(to, after.proposed[to])
+      surplus_after(plan.proposed, after.proposed, from, after.proposed[from])
+      surplus_after(taken, after.proposed, to, after.proposed[to])
+    }
+    :propose(at, versine) => surplus_after(plan.proposed, after.proposed, at, versine)
+  }
+}
+
 pub fn changes_left(proposed: [Versine], goal: [Versine]) -> Int {
   require proposed.size == goal.size
   claim result == distance(proposed, goal)
