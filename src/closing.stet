@@ -1,8 +1,7 @@
-// Finds an accepted plan that's close to the trainee's proposal.
+// Finds an accepted plan that's close to the trainee's proposal, in its versines and its shifts. If
+// one millimeter puts the proposal right, there's no need to search.
 //
-// If one millimeter puts the proposal right, there's nothing to search for.
-//
-// Otherwise it starts from an accepted plan that leaves the track alone as far as it can, and
+// The search starts from an accepted plan that leaves the track alone as far as it can, and
 // works toward the proposal through accepted plans only. Each round nudges every versine up or down
 // by at most two strides, and picks the best combination by dynamic programming. When that
 // stops helping, the stride is halved. The result is close, but isn't always the closest.
@@ -69,32 +68,75 @@ const max_gap = 4 * max_versine
 
 type Gap = Int where -max_gap <= it <= max_gap
 
-// Both are sums of squares: of the departures from the proposal and, to break a tie, of the steps
-// between neighbors. Squares spread a correction thinly, so that it doesn't make a new kink.
+// A shift, even one that's been nudged out of range.
+type Shift = Int where -2 * max_shift <= it <= 2 * max_shift
+
+const max_stray = 4 * max_shift
+
+type Stray = Int where 0 <= it <= max_stray
+
+// A versine that's 1 mm from hers costs as much as a shift that strays by this many. With much
+// less, a large correction leaves kinks. With much more, the search takes longer.
+const versine_weight = 256
+
+// The departure adds up the squared gaps from her versines, and how far each shift strays. Squares
+// spread a correction thinly, so that it doesn't make a new kink. The squared steps between
+// neighbors break a tie.
 data Cost { departure: Int = 0, steps: Int = 0 }
 
 Cost is Ordered
 
-fn Cost.plus(self, departure: Gap, step: Gap) -> Cost {
+fn Cost.plus(self, gap: Gap, stray: Stray, step: Gap) -> Cost {
   proved require @is_for(max_stations)
-  claim 0 <= result.departure - @departure <= max_square
+  claim 0 <= result.departure - @departure <= max_departure
     and 0 <= result.steps - @steps <= max_square
 
-  Cost { departure: @departure + departure * departure, steps: @steps + step * step }
+  Cost { departure: @departure + versine_weight * (gap * gap) + stray, steps: @steps + step * step }
 }
 
-// Versines stay between the lowest and the highest that were measured or proposed, so that the
-// search doesn't close a curve by bending its ends the wrong way. A range may need more, so the
-// starting plan's versines count too.
-data Search { wanted: List<Versine>, lowest: Versine, highest: Versine }
+data Search {
+  wanted: List<Versine>,
+  // Versines stay between the lowest and the highest that were measured or proposed, so that the
+  // search doesn't close a curve by bending its ends the wrong way. A range may need more, so the
+  // starting plan's versines count too.
+  lowest: Versine,
+  highest: Versine,
+  wanted_shifts: List<Shift>,
+  // The farthest that a limit or an end forces any of her shifts to go, toward each side. Since a
+  // correction carries the track beyond it, a shift only strays once it has gone farther than that.
+  forced_inward: Stray,
+  forced_outward: Stray,
+}
 
 fn Search.new(proposal: Plan, first: Plan) -> Search {
   proved require first.stations == proposal.stations
   claim result.suits(first)
   claim never panics
 
+  wanted_shifts = proposal.rows().map(row => Shift(row.shift))
+  var forced_inward: Stray = 0, forced_outward: Stray = 0
+  for at, shift in wanted_shifts {
+    gate = starting_plan.gate_for(proposal, at)
+    forced_inward = Stray(max(forced_inward, 2 * gate.low - shift))
+    forced_outward = Stray(max(forced_outward, shift - 2 * gate.high))
+  }
+
   versines = (proposal.measured() + proposal.proposed + first.proposed).sorted()
-  Search { wanted: proposal.proposed, lowest: versines[0], highest: versines[versines.size - 1] }
+  Search {
+    wanted: proposal.proposed,
+    lowest: versines[0],
+    highest: versines[versines.size - 1],
+    wanted_shifts,
+    forced_inward,
+    forced_outward,
+  }
+}
+
+fn Search.stray(self, at: Size, shift: Shift) -> Stray {
+  proved require at < @wanted_shifts.size
+
+  inward = shift - @wanted_shifts[at]
+  Stray(max(max(inward - @forced_inward, -inward - @forced_outward), 0))
 }
 
 // How far a search has got. A long one is done a turn at a time, so that keys are read in between.
@@ -139,7 +181,7 @@ pub fn Progress.is_finished(self) -> Bool { @stride == 0 }
 
 // No part of this is ever negative, so it can't go down for ever.
 pub spec fn Progress.work_left(self) -> (Int, Int, Int) {
-  cost = @search.cost(@best.proposed)
+  cost = @search.cost(@best)
   (@stride, max(cost.departure, 0), max(cost.steps, 0))
 }
 
@@ -164,22 +206,20 @@ pub fn Progress.take_turn(edit self) {
 
     if @is_finished() { return }
     nudged = @search.round(@best, @stride)
-    if @search.cost(nudged.proposed) < @search.cost(@best.proposed) {
-      @best = nudged
-    } else {
-      @stride /= 2
-    }
+    if @search.cost(nudged) < @search.cost(@best) { @best = nudged } else { @stride /= 2 }
   }
 }
 
-fn Search.cost(self, versines: [Versine]) -> Cost {
-  require versines.size == @wanted.size and versines.size <= max_stations
+fn Search.cost(self, plan: Plan) -> Cost {
+  proved require @suits(plan)
   claim never panics
-  claim result.is_for(versines.size)
+  claim result.is_for(plan.size())
 
   var cost = Cost {}
-  for at, versine in versines {
-    cost = cost.plus(versine - @wanted[at], if at == 0 { 0 } else { versine - versines[at - 1] })
+  for at, row in plan.rows() {
+    versine = plan.proposed[at]
+    step = if at == 0 { 0 } else { versine - plan.proposed[at - 1] }
+    cost = cost.plus(versine - @wanted[at], @stray(at, row.shift), step)
   }
 
   cost
@@ -249,6 +289,11 @@ fn Search.advance(
 
     cost = reached else continue
     state = State.from_index(index)
+
+    // A station's own nudge only shifts the track beyond it.
+    next_shift = shift + 2 * stride * (state.second_sum + state.first_sum)
+    if not plan.stations[at].limit.allows(next_shift) { continue }
+    stray = @stray(at, next_shift)
     for tried, nudge in nudges {
       invariant every known in next_costs {
         if known is some(c) { c.is_for(at + 1) }
@@ -258,13 +303,10 @@ fn Search.advance(
 
       next = state.next(nudge) else continue
       versine = plan.proposed[at] + stride * nudge
-      next_shift = shift + 2 * stride * next.second_sum
-      if not (@lowest <= versine <= @highest and plan.stations[at].limit.allows(next_shift)) {
-        continue
-      }
+      if not (@lowest <= versine <= @highest) { continue }
 
       previous = if at == 0 { versine } else { plan.proposed[at - 1] + stride * state.nudge }
-      next_cost = cost.plus(versine - @wanted[at], versine - previous)
+      next_cost = cost.plus(versine - @wanted[at], stray, versine - previous)
       if next_costs[next.index()] is some(known) and known <= next_cost { continue }
       next_costs[next.index()] = next_cost
       origin[next.index()] = u16(index)

@@ -6,10 +6,11 @@ part of closing
 const start: Size = State {}.index()
 
 const max_square = max_gap * max_gap
+const max_departure = versine_weight * max_square + max_stray
 
 // Whether this could be the cost of so many stations, which keeps it from overflowing.
 spec fn Cost.is_for(self, station_count: Int) -> Bool {
-  0 <= @departure <= station_count * max_square and 0 <= @steps <= station_count * max_square
+  0 <= @departure <= station_count * max_departure and 0 <= @steps <= station_count * max_square
 }
 
 // Nudging nothing is always allowed, so the state that a way starts in always has a cost.
@@ -20,7 +21,9 @@ spec fn are_costs_for(costs: [Cost?], station_count: Int) -> Bool {
 }
 
 spec fn Search.suits(self, plan: Plan) -> Bool {
-  @wanted.size == plan.size() and every versine in plan.proposed { @lowest <= versine <= @highest }
+  @wanted.size == plan.size()
+    and @wanted_shifts.size == plan.size()
+    and every versine in plan.proposed { @lowest <= versine <= @highest }
 }
 
 // Whether a way may go from one state to another at a station.

@@ -41,7 +41,7 @@ fn gates_for(plan: Plan) -> List<Gate> {
   [old_track] + List.filled_by(plan.size(), at => gate_for(plan, at)) + [old_track]
 }
 
-fn gate_for(plan: Plan, at: Size) -> Gate {
+pub fn gate_for(plan: Plan, at: Size) -> Gate {
   proved require at < plan.size()
   claim is_gate_for(result, plan, at)
 
