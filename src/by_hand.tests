@@ -57,6 +57,23 @@ pub fn has_a_plan(stations: [Station]) -> Bool {
   true
 }
 
+// Tries moving, adding and removing each millimeter, and returns the proposals that are accepted.
+pub fn repairs(stations: [Station], proposed: [Int]) -> List<List<Int>> {
+  var accepted = List<List<Int>>()
+
+  // Station -1 stands for nowhere.
+  for from in -1..proposed.size {
+    for to in -1..proposed.size {
+      var tried = copy proposed
+      if from >= 0 { tried[from] -= 1 }
+      if to >= 0 { tried[to] += 1 }
+      if from != to and work(stations, tried).is_accepted() { accepted.push(tried) }
+    }
+  }
+
+  accepted
+}
+
 // A design's circle and versines as README.md gives them, however large they are. The marks are the
 // stations of [, 1, 2, 3, 4 and ].
 pub fn design(measured: [Int], proposed: [Int], marks: [Int]) -> (Int, List<Int>) {
