@@ -121,9 +121,22 @@ test "a typed versine is proposed at Enter" {
   expect screen_after("7{escape}") == screen_after("")
 }
 
-test "a typed versine goes to the station where she began to type it" {
-  screen = screen_after("{down}7{down}5\r")
-  expect screen.contains("\n1 4 75 71 ") and screen.contains("\n2 16 16 0 ")
+test "an arrow finishes a typed versine, and each one is undone by itself" {
+  (undos, versines) = each(("", [10, 20]), ("u", [10, 15]), ("uu", [2, 15]))
+  expect proposed_after("{down}10{down}20\r{undos}", practice())[1..3] == versines
+}
+
+test "an arrow refuses what Enter would, and still moves" {
+  keys = "{down}12.5{down}"
+  expect proposed_after(keys, practice()) == practice().proposed
+  expect screen_after(keys, practice()).contains("has to be a whole number")
+  expect ui.highlighted_text(frame_after(keys, practice())).trim().starts_with("2 ")
+}
+
+test "an arrow finishes a typed versine even at an end of the survey" {
+  expect proposed_after("3{up}4\r", practice())[0] == 4
+  expect proposed_after("3{up}4\ru", practice())[0] == 3
+  expect proposed_after("{end}3{down}4\ru", practice())[20] == 3
 }
 
 test "a typed versine that's no number, or too large, is refused" {
@@ -334,10 +347,12 @@ test "a lone station joins the old track on both sides" {
 
 const practice_curve: Str = embed "../curves/practice.csv"
 
+fn practice() -> Plan { survey_file.parse(practice_curve) }
+
 test "eleven averagings leave the practice curve rougher than two" {
   (presses, verdict, proposed) =
     each((0, "ACCEPTED, but no smoother", 428), (2, "NOT ACCEPTED", 48), (11, "NOT ACCEPTED", 54))
-  expect screen_after("a".repeat(presses), survey_file.parse(practice_curve))
+  expect screen_after("a".repeat(presses), practice())
     .starts_with(top_lines(verdict, 428, proposed))
 }
 
@@ -586,7 +601,7 @@ test "one undo takes a design back, even if it was laid out twice" {
 }
 
 test "corners are tried on the practice curve, and suggestions repair the design" {
-  (plan, first_try) = (survey_file.parse(practice_curve), "d{corners(1, 7, 12, 19)}")
+  (plan, first_try) = (practice(), "d{corners(1, 7, 12, 19)}")
   expect screen_after(first_try, plan)
     .replace("\n", " ")
     .contains("63 mm, with Sum 2 ending at 94, 10 stations over their limits, and roughness 46.")
