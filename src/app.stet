@@ -47,6 +47,8 @@ pub type App {
     :suggesting(goal) => goal.stations == @plan.stations and goal.is_accepted()
     else => true
   }
+  // A number that she's typing is always for the station that's highlighted.
+  claim if @mode is :typing(at, _) { at == @selected }
   // Whatever changes the proposal, the Moved column says how far each station went.
   claim every method {
     if @plan.proposed != (old @plan).proposed { @last_effect == effect(old @plan, @plan) }

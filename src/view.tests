@@ -139,6 +139,22 @@ test "an arrow finishes a typed versine even at an end of the survey" {
   expect proposed_after("{end}3{down}4\ru", practice())[20] == 3
 }
 
+const page_up = "\x1b[5~"
+const page_down = "\x1b[6~"
+const wheel_up = "\x1b[<64;5;10M"
+const wheel_down = "\x1b[<65;5;10M"
+
+// The first station is on the screen's eighth row.
+fn click_on(at: Size) -> Text { "\x1b[<0;5;{8 + at}M\x1b[<0;5;{8 + at}m" }
+
+test "every way of choosing a station first does what Enter would" {
+  (at, typed) = (each(0, 2, 5), each("7", "7.5", "7\x7f"))
+  ways: List<Text> = [up, down, home, end, page_up, page_down, wheel_up, wheel_down, click_on(3)]
+  way = each(ways)
+  expect frame_after("{go_to(at)}{typed}{way}").runs()
+    == frame_after("{go_to(at)}{typed}\r{way}").runs()
+}
+
 test "a typed versine that's no number, or too large, is refused" {
   screen = screen_after("{each("-", "1-1", "10000", "99999999999999999999")}\r")
   expect screen.contains("from -9999 to 9999") and screen.contains("\nTotal 32 32 0")
