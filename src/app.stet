@@ -74,7 +74,14 @@ pub fn App.new(take plan: Plan) -> App {
 
 pub fn App.select(edit self, at: Size) {
   require at < @plan.size()
+  claim @selected == at
+  claim if old @mode is :typing(_, _) and at != old @selected {
+    @has_made((old self).pending(), old @plan)
+  } else {
+    @plan == old @plan
+  }
 
+  if @mode is :typing(_, _) and at != @selected { @enter_versine() }
   @selected = at
 }
 

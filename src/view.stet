@@ -96,6 +96,16 @@ fn typing_keys(edit app: App) {
   if ui.is_pressed(:enter, help: "propose it") { app.enter_versine() }
   if ui.is_pressed(:backspace) { app.erase_char() }
 
+  // These finish the number even at an end, where they'd choose no other station. They then go on
+  // to the list.
+  ui.intercept_keys(event => {
+    if event is :key(:up | :down | :page_up | :page_down | :home | :end, :plain) {
+      app.enter_versine()
+    }
+
+    false
+  })
+
   // A character that can't be in a number is kept too, or 12.5 would become 125. q still quits.
   ui.on_event(event => {
     :key(:char(char), :plain) = event else return false

@@ -151,8 +151,16 @@ test "every way of choosing a station first does what Enter would" {
   (at, typed) = (each(0, 2, 5), each("7", "7.5", "7\x7f"))
   ways: List<Text> = [up, down, home, end, page_up, page_down, wheel_up, wheel_down, click_on(3)]
   way = each(ways)
+
+  // At an end the wheel chooses no other station, and she goes on typing.
+  same_as: Text = if (at == 0 and way == wheel_up) or (at == 5 and way == wheel_down) {
+    ""
+  } else {
+    "\r{way}"
+  }
+
   expect frame_after("{go_to(at)}{typed}{way}").runs()
-    == frame_after("{go_to(at)}{typed}\r{way}").runs()
+    == frame_after("{go_to(at)}{typed}{same_as}").runs()
 }
 
 test "a typed versine that's no number, or too large, is refused" {
