@@ -201,6 +201,21 @@ test "q quits, whatever she's in the middle of" {
   expect session.has_quit()
 }
 
+fn quits_after(keys: Str, plan: Plan = kinked()) -> Bool {
+  var app = App.new(plan), session = ui.Session.new((80, 24))
+  _ = press(edit session, edit app, keys)
+  session.has_quit()
+}
+
+test "a slip onto q doesn't end the lesson" {
+  expect not quits_after(each("aq", "aqq"), practice())
+  expect screen_after("aqq", practice()) == screen_after("a", practice())
+
+  keys = "aqq{down}1q{escape}0\r"
+  expect proposed_after(keys, practice())[1] == 10
+  expect quits_after("{keys}qy", practice()) and quits_after("auq", practice())
+}
+
 test "a reset can be undone" {
   expect screen_after("7\rr").contains("\nTotal 32 32 0")
   expect screen_after("7\rrru").contains("\nTotal 32 39 7")
