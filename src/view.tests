@@ -216,6 +216,57 @@ test "a slip onto q doesn't end the lesson" {
   expect quits_after("{keys}qy", practice()) and quits_after("auq", practice())
 }
 
+// The keys that take her to each place where she can be.
+fn places() -> List<Text> {
+  ["", "{down}1", " {down}", "s", "w ", "?{down}{down}", "d", "d1"]
+}
+
+test "no one key ends a lesson in which she has changed the proposal" {
+  place = each(places())
+  for key in u8(1)..=127 {
+    if key != 3 { expect not quits_after("a{place}{Char(key)}") }  // 3 is Ctrl-C.
+  }
+}
+
+test "wherever she is, q asks, and y quits" {
+  keys = "a{each(places())}q"
+  expect screen_after(keys).contains("Press y to quit") and quits_after("{keys}y")
+}
+
+test "any other answer only takes her back to where she was" {
+  keys = "a{each(places())}"
+  answers: List<Text> = [
+    "q",
+    "n",
+    "Y",
+    "a",
+    "u",
+    "2",
+    " ",
+    "\r",
+    "\t",
+    "\x7f",
+    "\x19",
+    escape,
+    down,
+    right,
+    end,
+    page_down,
+  ]
+  for answer in answers {
+    expect not quits_after("{keys}q{answer}y")
+    expect frame_after("{keys}q{answer}").runs() == frame_after(keys).runs()
+    expect frame_after("{keys}q{answer}{down}").runs() == frame_after("{keys}{down}").runs()
+  }
+}
+
+test "neither the mouse nor a paste does anything during the question" {
+  keys = "a{each(places())}"
+  meddling = "{wheel_down}{click_on(3)}{click_on(0)}\x1b[200~y\x1b[201~"
+  expect not quits_after("{keys}q{meddling}") and quits_after("{keys}q{meddling}y")
+  expect frame_after("{keys}q{meddling}n").runs() == frame_after(keys).runs()
+}
+
 test "a reset can be undone" {
   expect screen_after("7\rr").contains("\nTotal 32 32 0")
   expect screen_after("7\rrru").contains("\nTotal 32 39 7")
