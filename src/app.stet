@@ -35,6 +35,9 @@ pub type App {
   pub readonly last_effect: List<Int>,
   // These outlast the designing, so that she can go back and try other corners.
   pub readonly marks: Marks,
+  // This isn't a mode, since she goes back to hers if she doesn't quit.
+  pub readonly is_asking_to_quit: Bool = false,
+  loaded: Frozen<Plan>,
   last_move: Change? = none,
   earlier_plans: List<Frozen<Plan>> = [],
 }
@@ -55,6 +58,7 @@ pub type App {
   }
   // Nothing that the trainee does changes her survey.
   claim every method { @plan.stations == (old @plan).stations }
+  claim every method { @loaded == old @loaded }
   // Her marks stay where she put them, even through an undo or a reset.
   claim every method except [place] { @marks == old @marks }
   // Each change to her proposal is kept for `undo`, and nothing that was kept is lost.
@@ -68,8 +72,14 @@ pub type App {
 
 pub fn App.new(take plan: Plan) -> App {
   claim result.plan == old plan and result.earlier_plans.is_empty()
+  claim not result.has_changed_proposal()
 
-  App { last_effect: List.filled(plan.size(), 0), marks: Marks(plan), plan }
+  App {
+    loaded: Frozen.of(plan),
+    last_effect: List.filled(plan.size(), 0),
+    marks: Marks(plan),
+    plan,
+  }
 }
 
 pub fn App.select(edit self, at: Size) {
@@ -86,6 +96,12 @@ pub fn App.select(edit self, at: Size) {
 }
 
 pub fn App.cancel(edit self) { @mode = :browsing }
+
+pub fn App.has_changed_proposal(self) -> Bool { @plan.proposed != @loaded.proposed }
+
+pub fn App.ask_to_quit(edit self) { @is_asking_to_quit = true }
+
+pub fn App.carry_on(edit self) { @is_asking_to_quit = false }
 
 // The change that's about to be made, if there is one.
 pub fn App.pending(self) -> Change? {

@@ -29,7 +29,7 @@ const keys: List<(Text, Text)> = [
   (".", "Repeat the last move."),
   ("s", "Suggest moves that lead to an accepted plan."),
   ("u  r", "Undo, or reset to the measured versines."),
-  ("q", "Quit, and print the worksheet."),
+  ("q", "Quit, and print the worksheet. After a change, it asks first."),
 ]
 
 const design_keys: List<(Text, Text)> = [

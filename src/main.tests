@@ -50,7 +50,7 @@ test "the worksheet that's printed has the trainee's changes, even after Ctrl-C"
   run_as_written()
   Env.arguments = ["curve.csv"]
   Fs.files["curve.csv"] = copy "versine\n0\n12\n0\n".bytes
-  (key, exit_code) = each(("q", 0), ("\x03", 130))
+  (key, exit_code) = each(("qy", 0), ("\x03", 130), ("q\x03", 130))
   Stdin.after(1s, "a")
   Stdin.after(2s, key)
   expect main() == exit_code
@@ -62,7 +62,7 @@ test "the worksheet is printed after SIGTERM too, with its stations' names" {
   run_as_written()
   Env.arguments = ["curve.csv"]
   Fs.files["curve.csv"] = copy "station,versine\nA,0\nB,12\nC,0\n".bytes
-  Stdin.after(1s, "a")
+  Stdin.after(1s, each("a", "aq"))
   Signals.after(2s, :term)
   _ = main()
   expect Stdout.out.contains("\n      B    12     6    -6     -3      3      6\n")

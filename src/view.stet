@@ -35,20 +35,42 @@ fn handle_keys(edit app: App) {
   match app.mode {
     :browsing => browsing_keys(edit app)
     :carrying(_) => if ui.is_pressed(:char(' '), help: "put it down") { app.put_down() }
-    :typing(_, _) => typing_keys(edit app)
+    :typing(_, _) => if not app.is_asking_to_quit { typing_keys(edit app) }
     :designing => designing_keys(edit app)
-    :searching(_) => if ui.every("search", 1ms) { app.keep_searching() }
+    :searching(_) => if not app.is_asking_to_quit and ui.every("search", 1ms) {
+      app.keep_searching()
+    }
     :suggesting(_) => if ui.is_pressed(:enter, help: "follow it") { app.follow() }
     :walking(stage) => walking_keys(edit app, stage)
     :reading_help => help_dialog(edit app)
   }
 
   leaving_keys(edit app)
+  if app.is_asking_to_quit { quit_dialog(edit app) }
 }
 
 fn leaving_keys(edit app: App) {
   if app.mode is not :browsing and ui.is_pressed(:escape, help: "back") { app.cancel() }
-  if ui.is_pressed(:char('q'), help: "quit") { ui.quit() }
+  if ui.is_pressed(:char('q'), help: "quit") {
+    if app.has_changed_proposal() { app.ask_to_quit() } else { ui.quit() }
+  }
+}
+
+fn quit_dialog(edit app: App) {
+  ui.dialog("quit", "Quit?", () => {
+    ui.text("Your changes to the proposal won't be saved.")
+    ui.text("Press y to quit and print the worksheet, or any other key to go back.")
+    ui.intercept_keys(event => {
+      match event {
+        :key(:char('c' | 'z'), :ctrl) => return false  // These still interrupt and suspend.
+        :key(:char('y'), :plain) => ui.quit()
+        :key(_, _) => app.carry_on()
+        else => {}
+      }
+
+      true
+    })
+  })
 }
 
 fn help_dialog(edit app: App) {

@@ -194,11 +194,10 @@ test "whatever she types for a versine means what it would in a survey" (strokes
   expect screen_after("{typed}\r", plan_of([0], [0])).contains("\nTotal 0 {in_survey} ")
 }
 
-test "q quits, whatever she's in the middle of" {
-  var app = App.new(kinked()), session = ui.Session.new((80, 24))
-  session.send_keys("{each("", "1", " ", "as", "w", "?", "d", "d1")}q")
-  _ = render(edit session, edit app)
-  expect session.has_quit()
+test "with the proposal that was loaded, q quits, whatever she's in the middle of" {
+  loaded = kinked().with_proposed([1, 6, 10, 8, 5, 2])
+  expect quits_after("{each("", "au", "9\r1\r")}{each(places())}q", loaded)
+  expect not quits_after("rq", loaded)
 }
 
 fn quits_after(keys: Str, plan: Plan = kinked()) -> Bool {
@@ -378,6 +377,14 @@ test "a long search goes on by itself, and Escape gives it up" {
   }
 
   expect render(edit session, edit app).text().contains("suggestions to go")
+}
+
+test "a long search waits during the question, and then goes on" {
+  var app = App.new(slipped(200, 50, 500)), session = ui.Session.new((80, 24))
+  _ = press(edit session, edit app, "1\rsq")
+  expect app.mode is :searching(_) and session.next_timeout() is none
+  _ = press(edit session, edit app, escape)
+  expect app.mode is :searching(_) and session.next_timeout() is not none
 }
 
 test "the walkthrough hides the cells that it hasn't reached" {

@@ -37,7 +37,7 @@ fn play(survey: Str, exchanges: [(Str, Str)]) {
     wait_for(terminal, edit screen, text)
   }
 
-  terminal.add("q".bytes)
+  terminal.add("qy".bytes)  // It only asks if the proposal has changed.
 
   // Read to the end, since it can't end while the terminal's buffer is full.
   while tasks.limit_waits(patience, () => terminal.next()) is not none {}
