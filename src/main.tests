@@ -103,6 +103,32 @@ test "a bad range is refused with its line, and the examples include a range" {
   ]
 }
 
+test "a survey that no plan can meet is refused, with a line and a reason" {
+  run_as_written()
+  (rows, complaint) = each(
+    (
+      "0,\n15,\n10,out 5 to 5\n15,\n0,",
+      `line 4: no plan can meet "out 5 to 5", since shifts are always even`,
+    ),
+    (
+      "0,out 10 to 30\n15,\n10,\n15,\n0,",
+      `line 2: no plan can meet "out 10 to 30", since an end station can't move`,
+    ),
+    (
+      "0,\n15,\n10,\n15,\n0,in 10 to 30",
+      `line 6: no plan can meet "in 10 to 30", since an end station can't move`,
+    ),
+    (
+      "9999,\n9999,\n9999,out 10 to 30\n9999,\n9999,",
+      "line 4: meeting the ranges would take a versine past 9999 mm",
+    ),
+  )
+  Env.arguments = ["curve.csv"]
+  Fs.files["curve.csv"] = "versine,limit\n{rows}\n".into_bytes()
+  Stdin.after(1s, "q")
+  expect main() == 1 and Log.lines == ["versine: {complaint}"]
+}
+
 test "a survey of 2,000 stations opens" {
   run_as_written()
   Env.arguments = ["curve.csv"]
