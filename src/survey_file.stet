@@ -12,6 +12,9 @@ pub data Invalid { line: Size, reason: Text }
 
 // Without a `proposed` column, the plan starts out by leaving the track alone.
 pub fn parse(text: Str) -> Plan {
+  // Every survey that opens has a plan that would be accepted.
+  claim if succeeds { not result.has_impossible_limits() }
+
   read_plan(text) catch csv.ParseError(e) {
     fail Invalid { line: e.line, reason: "{e.kind.message()}" }
   }
