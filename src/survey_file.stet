@@ -2,6 +2,7 @@
 import csv
 import unicode
 import ./plan { Plan }
+import ./starting_plan
 import ./survey {
   Distance, Limit, Range, RangeEnd, Side, Station, Versine, max_stations, max_versine,
 }
@@ -21,6 +22,8 @@ pub fn parse(text: Str) -> Plan {
 }
 
 fn read_plan(text: Str) -> Plan {
+  claim if succeeds { not result.has_impossible_limits() }
+
   var reader = csv.named_reader(text, ',')
   reader.rename_columns(name => name.trim().lower_ascii())
   if not reader.names.has("versine") { fail invalid(reader, "there's no column named versine") }
@@ -31,6 +34,7 @@ fn read_plan(text: Str) -> Plan {
   }
 
   var stations = List<Station>(), proposed = List<Versine>(), last_row = reader.row_number
+  var lines = List<Size>()
   while reader.next() {
     // The reader skips blank lines, but in a file of one column that's a station with no versine.
     skipped = reader.row_number - last_row - 1
@@ -47,10 +51,40 @@ fn read_plan(text: Str) -> Plan {
     has_proposal = not cell(reader, "proposed").is_empty()
     proposed.push(if has_proposal { read_versine(reader, "proposed") } else { station.measured })
     stations.push(station)
+    lines.push(reader.line)
   }
 
   if stations.is_empty() { fail invalid(reader, "there are no stations") }
-  Plan.new(stations, proposed)
+  plan = Plan.new(stations, proposed)
+  check_ranges(plan, lines)
+  plan
+}
+
+// `lines` has each station's line in the file.
+fn check_ranges(plan: Plan, lines: [Size]) {
+  require lines.size == plan.size()
+  claim fails == plan.has_impossible_limits()
+
+  if starting_plan.find(plan) is not none { return }
+  for at, station in plan.stations {
+    why = why_unmeetable(station.limit, is_end: at == 0 or at == plan.size() - 1) else continue
+    reason = "no plan can meet \"{limit_text(station.limit)}\", since {why}"
+    fail Invalid { line: lines[at], reason }
+  }
+
+  first = plan.stations.find_where(station => not station.limit.allows(0))
+  fail Invalid {
+    line: lines[first else panic("the track could have been left alone")],
+    reason: "meeting the ranges would take a versine past {max_versine} mm",
+  }
+}
+
+// Why no plan can meet this limit, whatever the rest of the survey is.
+fn why_unmeetable(limit: Limit, is_end: Bool) -> Text? {
+  :range(_, range) = limit else return none
+  if range.least == range.most and range.least % 2 == 1 { return "shifts are always even" }
+  if is_end and range.least > 0 { return "an end station can't move" }
+  none
 }
 
 fn invalid(reader: csv.Reader, reason: Str) -> Invalid { Invalid { line: reader.line, reason } }

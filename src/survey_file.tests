@@ -1,3 +1,4 @@
+import ./by_hand
 import ./samples { RealSize, range, real_curve }
 
 fn refusal(text: Str) -> Text {
@@ -77,13 +78,50 @@ test "each way to write a limit is read from a file" {
 }
 
 test "a range is read whatever its case and spacing, with any ends from 0 to 999" {
-  plan = parse("versine,limit\n0,OUT  10 To 30\n0,in 0 to 999\n0,out 0 to 0\n0,in 999 to 999")
+  plan = parse("versine,limit\n0,in 0 to 999\n0,OUT  10 To 30\n0,in 998 to 999\n0,out 0 to 0")
   expect plan.stations.map(station => station.limit) == [
-    range(:outward, 10, 30),
     range(:inward, 0, 999),
+    range(:outward, 10, 30),
+    range(:inward, 998, 999),
     range(:outward, 0, 0),
-    range(:inward, 999, 999),
   ]
+  expect parse_limit("in 999 to 999") == range(:inward, 999, 999)
+}
+
+test "the first range that can't be met is named, at its line in the file" {
+  rows = "\"A\nB\",9999,\n\nC,9999,out 2 to 4\nD,9999,in 7 to 7\nE,9999,in 2 to 4"
+  expect refusal("station,versine,limit\n{rows}")
+    == `6: no plan can meet "in 7 to 7", since shifts are always even`
+}
+
+test "if a versine would pass 9999, the line is that of the first range that forces a shift" {
+  expect refusal("versine,limit\n9999,\n9999,out 0 to 9\n9999,out 2 to 4\n9999,out 2 to 4\n9999,")
+    == "4: meeting the ranges would take a versine past 9999 mm"
+}
+
+test "the longest survey of ranges is refused at its last station" {
+  ranges = "44,out 998 to 999\n57,in 998 to 999\n".repeat(999)
+  expect refusal("versine,limit\n0,\n{ranges}0,in 2 to 4\n")
+    == `2001: no plan can meet "in 2 to 4", since an end station can't move`
+}
+
+type Few = Int where 0 <= it <= 3
+type NarrowRanges = List<(Side, Few, Few)?> where 1 <= it.size <= 6
+
+test "a survey is refused just when no plan meets its ranges, and names the first" (
+  ranges: NarrowRanges,
+) {
+  var text = "versine,limit\n", expected = "accepted"
+  var stations = List.filled(ranges.size, Station { name: "", measured: 0 })
+  for at, drawn in ranges {
+    if drawn is some((side, least, more)) { stations[at].limit = range(side, least, least + more) }
+    text += "0,{limit_text(stations[at].limit)}\n"
+    if expected == "accepted" and not by_hand.has_a_plan(stations) {
+      expected = "{at + 2}: no plan can meet"
+    }
+  }
+
+  expect refusal(text).starts_with(expected)
 }
 
 test "a range is the whole of its cell" {

@@ -866,9 +866,13 @@ test "following the suggestions takes the track into its range" {
   expect screen.contains("curve ACCEPTED\n") and screen.contains("rejoins the old track")
 }
 
-test "if no plan can meet a range, s says so and suggests nothing" {
-  plan = beside_platform("out 5 to 5", -4)
-  screen = screen_after("s", plan)
-  expect screen.contains("There's nothing to suggest") and screen.contains("can pass 9999 mm.\n")
-  expect not screen.contains("Next") and proposed_after("s\r", plan) == plan.proposed
+test "a range that can only just be met opens, and the suggestions meet it" {
+  (rows, shown) = each(
+    ("0,out 0 to 30\n15,\n10,\n15,\n0,", " 0  out 0 to 30\n"),
+    ("0,\n15,\n10,out 5 to 6\n15,\n0,", " -6  out 5 to 6\n"),
+    ("9990,\n9990,\n9990,out 10 to 30\n9990,\n9990,", " -10  out 10 to 30\n"),
+  )
+  plan = survey_file.parse("versine,limit\n{rows}")
+  followed = plan.with_proposed(proposed_after("s" + "\r".repeat(20), plan))
+  expect followed.is_accepted() and Sheet(followed).report().contains(shown)
 }

@@ -72,7 +72,6 @@ fn main() {
     ("", "Over the limit at 1,998 stations"),
     ("s", "to go"),
   ])
-  play("versine,limit\n0,\n{ranges}0,in 2 to 4\n", [("s", "nothing to suggest")])
 
   // One mistyped versine makes this search take many minutes, and q mustn't wait for it.
   play(
