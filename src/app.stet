@@ -13,7 +13,6 @@ import ./walkthrough { Stage, Step }
 
 const welcome = "Propose smoother versines: type over them, or press a to average them. Then move millimeters between stations until all three checks pass."
 const out_of_range = "A versine has to be a whole number from -{max_versine} to {max_versine}."
-const no_plan = "There's nothing to suggest, since no plan can close and meet every limit. Shifts are even, the end stations can't move, and no versine can pass {max_versine} mm."
 
 pub type Mode =
   | browsing
@@ -41,6 +40,7 @@ pub type App {
   last_move: Change? = none,
   earlier_plans: List<Frozen<Plan>> = [],
 }
+  claim not @plan.has_impossible_limits()
   claim every earlier in @earlier_plans { earlier.stations == @plan.stations }
   claim @selected < @plan.size() and @last_effect.size == @plan.size()
   claim if @last_move is some(change) { change is :move(_, _) and change.fits(@plan) }
@@ -71,6 +71,7 @@ pub type App {
   }
 
 pub fn App.new(take plan: Plan) -> App {
+  proved require not plan.has_impossible_limits()
   claim result.plan == old plan and result.earlier_plans.is_empty()
   claim not result.has_changed_proposal()
 
@@ -229,12 +230,8 @@ spec fn App.is_guided(self) -> Bool {
 pub fn App.suggest(edit self) {
   claim @plan == old @plan
 
-  // She's only left without suggestions if no plan at all could be accepted.
-  claim if @plan.has_impossible_limits() {
-    @mode is :browsing and @message == no_plan
-  } else {
-    @is_guided() or @mode is :searching(_)
-  }
+  // She's never left without suggestions.
+  claim @is_guided() or @mode is :searching(_)
 
   // If one millimeter would put her plan right, she gets just one suggestion.
   claim every change: Change, after: Plan {
@@ -246,13 +243,7 @@ pub fn App.suggest(edit self) {
   claim never panics
   claim terminates
 
-  progress = Progress.begin(@plan) else {
-    @cancel()
-    @message = no_plan
-    return
-  }
-
-  @mode = :searching(progress)
+  @mode = :searching(Progress.begin(@plan) else panic("a survey with no plan doesn't open"))
   @keep_searching()
 }
 

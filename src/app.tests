@@ -1,10 +1,12 @@
 import random
 import ./by_hand
-import ./samples { RealSize, Samples, crept_curve, plan_from, plan_of, real_curve, settled_curve }
+import ./samples {
+  RealSize, Samples, crept_curve, plan_of, plan_that_opens, real_curve, settled_curve,
+}
 import ./sheet
 
 test "suggestions reach an accepted plan in no more steps than they promised" (samples: Samples) {
-  var app = App.new(plan_from(samples))
+  var app = App.new(plan_that_opens(samples))
   app.suggest()
   while app.mode is :searching(_) { app.keep_searching() }
   promised = if app.mode is :suggesting(goal) {
@@ -15,11 +17,7 @@ test "suggestions reach an accepted plan in no more steps than they promised" (s
 
   for _ in 0..promised { app.follow() }
   expect app.mode is :browsing
-  if by_hand.has_a_plan(app.plan.stations) {
-    expect app.plan.is_accepted()
-  } else {
-    expect promised == 0 and app.message == no_plan
-  }
+  expect app.plan.is_accepted()
 }
 
 fn suggestions_left(app: App) -> Int {

@@ -1,5 +1,6 @@
 // Plans for the other tests to work on.
 import random
+import ./by_hand
 import ./plan { Plan }
 import ./survey { Limit, Range, RangeEnd, Side, Station, Versine, unlimited }
 
@@ -28,6 +29,18 @@ pub fn plan_from(samples: Samples) -> Plan {
     samples.map(sample => Versine(sample.proposed)),
     List.filled_by(samples.size, at => (at, samples[at].limit)),
   )
+}
+
+// The same, without the ranges that would have the survey refused.
+pub fn plan_that_opens(samples: Samples) -> Plan {
+  plan = plan_from(samples)
+  var stations = plan.stations.map(station => Station { ..station, limit: unlimited })
+  for at, sample in samples {
+    stations[at].limit = sample.limit
+    if not by_hand.has_a_plan(stations) { stations[at].limit = unlimited }
+  }
+
+  Plan.new(stations, plan.proposed)
 }
 
 // The stations of a design's six marks, in order. Each transition gets at least one step.

@@ -2,7 +2,7 @@
 import tasks
 import extra/tui { Frame, Style }
 import ./by_hand
-import ./samples { Samples, SmallVersine, marks_from, plan_from, plan_of }
+import ./samples { Samples, SmallVersine, marks_from, plan_of, plan_that_opens }
 import ./survey
 import ./survey_file { limit_text }
 
@@ -586,7 +586,7 @@ fn go_to(at: Size) -> Text { home + down.repeat(at) }
 
 test "every number on the screen is what she'd get by hand" (samples: Samples, actions: Actions) {
   size = samples.size
-  var app = App.new(plan_from(samples)), session = ui.Session.new((160, 30))
+  var app = App.new(plan_that_opens(samples)), session = ui.Session.new((160, 30))
   var paper = Paper {
     stations: app.plan.stations.value,
     proposed: samples.map(sample => Int(sample.proposed)),
