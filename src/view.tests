@@ -63,6 +63,25 @@ test "long names that begin alike can be told apart" {
     .contains("\nNorth Juncti…n km 123+410 9 9 ")
 }
 
+test "names that differ only in the middle show that part, unless there's room for all" {
+  plan = survey_file.parse("""
+    station,versine,limit
+    Up Main km 112+000 left rail,0,
+    Up Main km 112+010 left rail,15,
+    Up Main km 112+020 left rail,10,out 10 to 30
+    Up Main km 112+030 left rail,15,
+    Up Main km 112+040 left rail,0,
+    """)
+  var app = App.new(plan), session = ui.Session.new((120, 24))
+  wide = press(edit session, edit app, "").join("\n")
+  for at, station in plan.stations {
+    expect screen_after("", plan).contains("\n112+0{at}0 {station.measured} ")
+    expect wide.contains("\n{station.name} ") and Sheet(plan).report().contains(station.name)
+  }
+
+  expect screen_after("7", plan).contains("Station Up Main km 112+000 left rail: 7_")
+}
+
 type PrefixWidth = Int where 0 <= it <= 70
 type ScreenWidth = Int where 80 <= it <= 200
 
