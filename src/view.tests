@@ -85,6 +85,25 @@ test "names that differ only in the middle show that part, unless there's room f
 type PrefixWidth = Int where 0 <= it <= 70
 type ScreenWidth = Int where 80 <= it <= 200
 
+type WordCount = Int where 0 <= it <= 8
+
+test "whatever words surround a station's distance, its row shows that whole" (
+  before: WordCount,
+  after: WordCount,
+  columns: ScreenWidth,
+) {
+  distances = [990, 1000, 1010].map(meters => "{meters / 1000}+{(meters % 1000).zero_pad(3)}")
+  names =
+    distances.map(distance => "Süd 本線 ".repeat(before) + distance + " left rail".repeat(after))
+  plan = survey_file.parse("station,versine\n{names.map(name => "{name},9").join("\n")}")
+  var app = App.new(plan), session = ui.Session.new((columns, 24))
+  rows = press(edit session, edit app, "")
+    .filter_map(line => { line.strip_suffix(" 9 9 0 0 0 0").map(name => "{name}") })
+
+  expect rows == distances or rows == names
+  if names[0].size + 60 <= columns { expect rows == names }
+}
+
 test "a name hides no number or sentence, and is whole if there's room" (
   width: PrefixWidth,
   columns: ScreenWidth,
