@@ -4,6 +4,7 @@ import extra/term_ui as ui
 import extra/tui { Style }
 import ./app { App }
 import ./charts
+import ./names { without_middle, without_shared_words }
 import ./sheet { Column, Sheet }
 import ./styles
 import ./survey_file { limit_text }
@@ -28,13 +29,27 @@ pub fn show(app: App, sheet: Sheet, columns: Size) -> Size {
   preview = app.preview()
   effect = preview else app.last_effect
   marks_width = if app.mode is :designing { app.marks.most_shared() } else { 0 }
-  widths = measure(sheet, effect, marks_width, columns)
+  var names: List<Text> = app.plan.stations.map(station => "{station.name}")
+  var widths = measure(sheet, names, effect, marks_width, columns)
+  if name_width(names) > widths.name {
+    names = without_shared_words(names)
+    widths.name = min(widths.name, name_width(names))
+  }
+
   header(widths, if preview is none { "Moved" } else { "Next" })
   selected = ui.list(
     "stations",
     app.plan.size(),
     app.selected,
-    at => station_line(sheet, widths, at, app.marks.symbols_at(at), effect[at], app.step()),
+    at => station_line(
+      sheet,
+      widths,
+      at,
+      names[at],
+      app.marks.symbols_at(at),
+      effect[at],
+      app.step(),
+    ),
   )
   totals(sheet, widths)
   selected
@@ -42,12 +57,9 @@ pub fn show(app: App, sheet: Sheet, columns: Size) -> Size {
 
 fn has_total(column: Column) -> Bool { column is :measured | :proposed | :difference }
 
-fn measure(sheet: Sheet, effect: [Int], marks: Size, columns: Size) -> Widths {
-  var name = "Station".size, limit = "Limit".size
-  for station in sheet.plan.stations {
-    name = max(name, unicode.display_width(station.name))
-    limit = max(limit, limit_text(station.limit).size)
-  }
+fn measure(sheet: Sheet, names: [Text], effect: [Int], marks: Size, columns: Size) -> Widths {
+  var limit = "Limit".size
+  for station in sheet.plan.stations { limit = max(limit, limit_text(station.limit).size) }
 
   numbers = Column.all.map(column => {
     var values = sheet.column(column)
@@ -62,8 +74,12 @@ fn measure(sheet: Sheet, effect: [Int], marks: Size, columns: Size) -> Widths {
   // Each of these has a gap before it, and the limit has its flag too.
   beside_name = (numbers + [effect_width, limit + 2, min_bar_width]).sum(width => width + 1)
   margin = if marks > 0 { marks + 1 } else { 0 }
-  name = min(name, max(columns - margin - beside_name, short_name_width))
+  name = min(name_width(names), max(columns - margin - beside_name, short_name_width))
   Widths { marks, name, numbers, limit, effect: effect_width, largest_shift }
+}
+
+fn name_width(names: [Text]) -> Size {
+  max("Station".size, names.map(name => unicode.display_width(name)).max() else 0)
 }
 
 fn number_width(title: Str, values: [Int]) -> Size {
@@ -93,13 +109,21 @@ fn header(widths: Widths, effect_title: Str) {
   })
 }
 
-fn station_line(sheet: Sheet, widths: Widths, at: Size, marks: Str, moved: Int, step: Step?) {
+fn station_line(
+  sheet: Sheet,
+  widths: Widths,
+  at: Size,
+  name: Str,
+  marks: Str,
+  moved: Int,
+  step: Step?,
+) {
   station = sheet.plan.stations[at]
   has_shift = role(step, :shift, at) is not :blank
   is_over = has_shift and sheet.is_over_limit(at)
   ui.row(gap: 1, () => {
     marks_cell(marks, widths)
-    cell(shortened(station.name, widths.name), widths.name)
+    cell(without_middle(name, widths.name), widths.name)
     for column in Column.all {
       (number, width) = ("{sheet.cell(column, at)}", widths.numbers[Int(column)])
       match role(step, column, at) {
@@ -126,12 +150,6 @@ fn station_line(sheet: Sheet, widths: Widths, at: Size, marks: Str, moved: Int, 
       })
     }
   })
-}
-
-// This keeps both ends, since the distance that tells stations apart may come first or last.
-fn shortened(name: Str, width: Size) -> Text {
-  if unicode.display_width(name) <= width { return name }
-  unicode.truncate(name, width / 2, "") + unicode.truncate_start(name, width - width / 2)
 }
 
 // Outside the walkthrough, every cell is filled in.

@@ -59,8 +59,12 @@ test "long names don't hide the side that a move shifts the track to" {
 
 test "long names that begin alike can be told apart" {
   expect screen_after("", named("Up Main km 123+")).contains("\nUp Main km 123+410 9 9 ")
-  expect screen_after("", named("North Junction Up Main km 123+"))
-    .contains("\nNorth Juncti…n km 123+410 9 9 ")
+  expect screen_after("", named("North Junction Up Main km 123+")).contains("\n123+410 9 9 ")
+}
+
+test "a name that's still too long loses its middle" {
+  expect screen_after("", named("Line 4 North_Junction_Up_Main_km_123+"))
+    .contains("\nNorth_Juncti…n_km_123+410 9 9 ")
 }
 
 test "names that differ only in the middle show that part, unless there's room for all" {
