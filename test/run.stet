@@ -73,6 +73,18 @@ fn main() {
     ("s", "to go"),
   ])
 
+  // The longest survey, with long names, where nearly every station has a move that would close it.
+  named = List.filled_by(2000, at => {
+    "Up Main km {at}+000 left rail,50,{if at == 1000 { 49 } else if at == 1001 { 51 } else { 50 }}"
+  })
+
+  play("station,versine,proposed\n{named.join("\n")}", [
+    ("s", "1 suggestion to go. Next: 1 mm from station Up Main km 1001+000 left rail"),
+    ("\r", "rejoins the old track"),
+    ("q", "Press y to quit"),
+    ("qu", "Undone."),
+  ])
+
   // One mistyped versine makes this search take many minutes, and q mustn't wait for it.
   play(
     "versine,proposed\n" + "44,\n57,\n".repeat(333) + "50,9999\n57,\n" + "44,\n0,\n".repeat(666),
