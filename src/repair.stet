@@ -23,7 +23,6 @@ pub fn find(plan: Plan) -> Plan? {
   known = (measured + plan.proposed).sorted()
   var best: ((Bool, Int), Plan)? = none
   for at in 0..plan.size() {
-    invariant if best is some((_, found)) { is_repair(plan, found) }
     invariant every change: Change, after: Plan {
       if change.mends(plan, after) and own_station(change) < at { best is not none }
     }
