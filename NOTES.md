@@ -1,9 +1,9 @@
 # Notes
 
 ## Open questions about the spec
-- Should a survey be refused if no plan can meet its ranges? That's so for `out 10 to 30` at an end
-  station, which can't move, and for `out 5 to 5`, since shifts are even. For now it opens, since
-  each limit is well formed. To keep rule 5, `s` then suggests no move, and says why.
+- Should the one-millimeter rule apply partway through the suggestions too? For now it applies when
+  she presses `s`. After that they keep to one goal, so that each leaves exactly one fewer to go,
+  even where a different last move would do. Escape and `s` look again.
 
 ## Rules that must always hold
 1. Moving a millimeter between stations never changes my versine total, or any other station.
@@ -12,7 +12,7 @@
    limit.
 4. An accepted plan never moves a bridge. Shifting the track as it says gives the versines that I
    proposed, and leaves the old track at both ends where it is.
-5. If I keep following the suggested moves, I end up with an accepted plan.
+5. For every survey that opens, if I keep following the suggestions, I end up with an accepted plan.
 6. Nothing that I do changes my measurements, and I can undo any change to my proposal.
 7. My plan is called plain ACCEPTED exactly when it's accepted and less rough than my survey, with
    both joins counted.
@@ -21,6 +21,8 @@
 10. A design changes no versine at the stretch's two ends or outside them.
 11. What the preview tells me is exactly what I get on pressing Enter.
 12. My plan is never accepted while a station's shift is outside its range.
+13. If one millimeter would put my plan right, `s` gives just one suggestion.
+14. A number that I type only goes to the station that was highlighted while I typed it.
 
 ## Other rules
 - A versine is from -9999 to 9999 mm, so that the sums can't overflow.
@@ -28,9 +30,12 @@
 - In a survey whose only column is `versine`, a blank line above a station is refused, since it's a
   missing versine. Other blank lines are skipped.
 - In a station's name, a line break or a run of spaces is read as one space.
-- If the numbers wouldn't fit beside a name, its row leaves out the name's middle. Sentences and the
-  printed worksheet have it in full.
+- Shared words are left out of names from the start first, and then from the end, for as long as
+  each name keeps a word.
 - A typed versine is read as it would be in a survey, so 12.5 is refused.
+- A click on the highlighted station, or the wheel at an end of the survey, chooses no other
+  station, so she goes on typing.
+- A range that holds no even shift and is at an end station is refused for the first of those.
 - A station's second sum adds up the first sums before it. Both sums must be 0 at the last station.
 - A limit such as `in 10` leaves the other side unlimited, unlike `in 0 to 10`.
 - Shifts are always even, so a limit of 5 mm allows 4, and `in 9 to 15` allows 10 to 14.
@@ -48,7 +53,11 @@
 - If the proposed total is wrong, the first suggestions add or remove single millimeters.
 - Suggestions keep each versine between the lowest and the highest that's measured or proposed.
   Where a range forces a shift, that span widens to take in the versines of the plan that the search
-  starts from, which shifts each station as little as it can.
-- `q` quits without asking, even while a number is being typed.
-- The exit code is 0 after `q`, whether or not the plan is accepted. It's 1 for a bad survey or no
+  starts from, which shifts each station as little as it can. A repair of one millimeter only
+  leaves the span if every such repair does.
+- A half-typed number, a carried millimeter and a design's marks aren't changes to the proposal, so
+  they don't make `q` ask.
+- During that question a search waits, the mouse and a paste do nothing, and Ctrl-Z still suspends.
+  A capital `Y` takes her back, like any other key.
+- The exit code is 0 when she quits, whether or not the plan is accepted. It's 1 for a bad survey or no
   terminal, 2 for a bad command line, and 130 after Ctrl-C.

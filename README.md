@@ -15,8 +15,12 @@ It fits a terminal of 80 by 24. For a first lesson:
 3. Press Space to pick up a millimeter, ↓ to see what it would do, and Space to put it down.
 4. Press `s` for a suggested move, and Enter to follow each one, until the plan is accepted.
 
-You can also type a station's versine and press Enter, or press `d` to lay out a whole design. `u`
-undoes, and `?` lists every key. `q` quits and prints the worksheet. No file is ever written.
+You can also type a station's versine and press Enter. ↑, ↓ and any other way of choosing another
+station first finish the number, just as Enter does. `d` lays out a whole design, `u` undoes, and `?`
+lists every key.
+
+`q` quits and prints the worksheet. No file is ever written, so if your proposal differs from the one
+that was loaded, it asks first. Then `y` quits, and any other key takes you back. Ctrl-C never asks.
 
 ## A survey
 A survey is a CSV file with a row for each station, in order. Lengths are whole millimeters. It
@@ -44,8 +48,16 @@ inward, but not outward. A range is the whole of its cell. A shift outside it co
 limit, but if it doesn't reach the range, or is to the wrong side, the printed worksheet and the
 walkthrough call it "short".
 
-Some ranges can't be met by any plan, since shifts are even, the first and last stations can't move,
-and no versine can pass 9999. Such a survey still opens, and `s` says that there's nothing to suggest.
+A survey is refused if no plan for it would be accepted. The message gives the line of the first
+range that holds no even shift, or that would move an end station, and says which. If there's no such
+range, it says that meeting the ranges would take a versine past 9999, and gives the line of the
+first range that forces a shift.
+
+When the names don't all fit on the screen, the words that all of them share at the start and at the
+end are left out, so `Up Main km 112+010 left rail` may show as `112+010`. A name that's still too
+long loses its middle, so long names that differ only there can still look alike. The limit is the
+room that the numbers and limits leave, and never under 12 columns. On a screen of 80, that's 26 at
+most, or 19 beside a limit of `out 10 to 30`. Sentences and the printed worksheet have names in full.
 
 ## Laying out a design
 A design is a straight, a transition, a circle, a transition and a straight. You pick its four
@@ -96,6 +108,18 @@ Don't average too much. It lifts the ends of a curve that runs out onto straight
 jump at each join. The practice curve's roughness is 48 after two presses of `a`, but 54 after
 eleven, when its ends have gone from 0 to 8 and 7 mm.
 
+## What to expect of the suggestions
+- If you keep following them, you end up with an accepted plan.
+- If moving, adding or removing one millimeter would make your plan accepted, `s` gives just one
+  suggestion. Where several would, it favors the smoothest, which may not be your own move reversed.
+- After a few slips between nearby stations, they end about as near your shifts as taking the slips
+  back would. That's judged by the station whose shift changes most.
+- Otherwise they keep near your versines, and try not to change any shift by more than the most that
+  a limit, or closing the curve, demands of one. So if Sum 2 ends at 500, shifts may change by a
+  meter. They go farther where that avoids a kink, and may not end at the closest plan.
+- A range can leave a slight reverse bend, such as a versine of -3 next to a straight, and nothing
+  points that out. So can a single millimeter, if no other would put your plan right.
+
 ## How long a suggestion takes
 Finding the first suggestion takes longer on a longer survey, and the farther your proposal is from
 an accepted plan. These times were measured on a curve whose versines rise to about 100 mm. They're
@@ -140,6 +164,8 @@ Your changes:
   its neighbors. A reset brings back the measured versines.
 - The numbers for the Next column are what the pending change would do to each shift, and those for
   Moved are what the last change did.
+- A number that you're typing is always for the station that's chosen. Choosing another first
+  finishes it.
 - No action changes the survey. Each change to the proposal is kept, and undo brings back the plans
   in reverse order.
 
@@ -153,15 +179,18 @@ Designs:
 - The marks only move when you place one. A design doesn't change which move `.` repeats.
 
 Suggestions:
-- If your plan isn't accepted, you get suggestions exactly when some plan for your survey would be.
-  With no range, there always is one.
+- Every survey that opens has an accepted plan, and the check of its ranges refuses none that has
+  one. With no range, there always is one.
+- If your plan isn't accepted, you get suggestions. If one millimeter would put it right when you
+  ask, you get just one.
 - Each suggestion that you follow leaves exactly one fewer to go, and the last leaves an accepted
   plan.
 - Finding and following them can't crash, unless memory runs out.
 
 These are only tested:
 - Reading a file into stations, with their names, their versines and the words of their limits.
-- Which action each key calls, and which stations and versine it means.
+- The line and the reason that are given for a survey that no plan can meet.
+- Which action each key calls, and which stations and versine it means. That includes when `q` asks.
 - That the rest of the program doesn't crash.
 - That the screen keeps a long search going, and reads keys meanwhile.
 - All that's drawn or printed, including the walkthrough, which stations are labeled "short", and
@@ -175,7 +204,7 @@ These are only tested:
   Only part of that is proved: once the marks have been found in order, a design is only refused if
   its circle or a straight would reach 9999 either way.
 - That averaging smooths a rough curve. It can make one that's already smooth a little rougher.
-- That the suggestions end close to your proposal, with no versine beyond the highest or the lowest
-  that's measured or proposed, unless a range forces a shift. They may not end at the closest plan.
-  They're followed to the end on generated curves of 30 to 200 stations, with bridges, tight limits
-  and ranges.
+- That the suggestions end close to your versines and your shifts, and which single millimeter they
+  pick. Also that they take no versine beyond the highest or the lowest that's measured or proposed,
+  unless a range or a single millimeter forces it. They're followed to the end on generated curves of
+  30 to 200 stations, with no limits, or with bridges, tight limits and ranges.
