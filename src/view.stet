@@ -60,10 +60,11 @@ fn quit_dialog(edit app: App) {
   ui.dialog("quit", "Quit?", () => {
     ui.text("Your changes to the proposal won't be saved.")
     ui.text("Press y to quit and print the worksheet, or any other key to go back.")
+    if ui.is_pressed(:char('y'), help: "quit and print the worksheet") { ui.quit() }
     ui.intercept_keys(event => {
       match event {
+        :key(:char('y'), :plain) => return false
         :key(:char('c' | 'z'), :ctrl) => return false  // These still interrupt and suspend.
-        :key(:char('y'), :plain) => ui.quit()
         :key(_, _) => app.carry_on()
         else => {}
       }
