@@ -122,19 +122,19 @@ eleven, when its ends have gone from 0 to 8 and 7 mm.
 
 ## How long a suggestion takes
 Finding the first suggestion takes longer on a longer survey, and the farther your proposal is from
-an accepted plan. These times were measured on a curve whose versines rise to about 100 mm. They're
+an accepted plan. These times were measured on curves whose versines rise to about 100 mm. They're
 examples, and another proposal may take longer.
 
 | Proposal | 200 stations | 2,000 stations |
 |-|-|-|
-| Averaged twice, with a limit or a bridge at every station | 0.1 s | 0.3 s |
-| Averaged twice, with no limits | 0.2 s | 3 s |
-| One versine ten times too large, with no limits | 1 s | 3 minutes |
-| One versine of 9999, with no limits | 3 s | 14 minutes |
-| The same versine at every station, with no limits | 0.6 s | 23 minutes |
+| One millimeter from an accepted plan | at once | under 0.1 s |
+| Averaged twice, with a limit or a bridge at every station | 0.1 s | 0.5 s |
+| Averaged twice, with two bridges and no other limits | 0.1 s | 1 s |
+| One versine ten times too large, with no limits | 2 s | 5 minutes |
+| One versine of 9999, with no limits | 3 s | over half an hour |
+| The same versine at every station, with no limits | 0.6 s | 9 minutes |
 
-In each case the whole program needed under 25 MB. While it searches, a key waits a few tenths of a
-second, and Escape gives the search up.
+While it searches, a key waits a few tenths of a second, and Escape gives the search up.
 
 ## What's checked
 These rules are proved for every survey. They're about what the program works out. Reading the file
