@@ -1,25 +1,19 @@
-import ./app { App }
-import ./samples { plan_of }
-import ./view
+import ./on_screen/lesson { down, screen_after, single_spaced }
+import ./samples { left_alone }
 
-// Returns the words inside the help's frame after these keys, with single spaces between them.
+// Returns the words inside the help's frame after these keys, without its scroll bar.
 fn page(scrolling: Str = "", rows: Int = 24) -> Text {
-  var app = App.new(plan_of([0], [0])), session = ui.Session.new((80, rows))
-  session.send_keys("?{scrolling}")
-  frame = session.render((edit provider) => with ui.View = edit provider { view.show(edit app) })
-  inside =
-    frame.text().lines().filter_map(line => line.split_text("│").get(1).map(part => "{part}"))
-  inside.join(" ").replace("┃", " ").words().list().join(" ")
+  screen = screen_after("?{scrolling}", left_alone([0]), rows: rows)
+  inside = screen.lines().filter_map(line => line.split_text("│").get(1).map(part => "{part}"))
+  single_spaced(inside.join(" ").replace("┃", " "))
 }
 
 test "every term and every key is shown in full" {
-  for (name, meaning) in terms + keys {
-    expect page().contains("{name} {meaning}".words().list().join(" "))
-  }
+  for (name, meaning) in terms + keys { expect page().contains(single_spaced("{name} {meaning}")) }
 }
 
 test "scrolling down shows every key for designing in full, even on a short screen" {
-  end = page("\x1b[B".repeat(30), rows: each(24, 16))
+  end = page(down.repeat(30), rows: each(24, 16))
   for (name, meaning) in design_keys { expect end.contains("{name} {meaning}") }
 }
 

@@ -3,6 +3,7 @@ import random
 import ./by_hand
 import ./plan { Plan }
 import ./survey { Limit, Range, RangeEnd, Side, Station, Versine, unlimited }
+import ./survey_file
 
 // Each station is named after its position, and is unlimited unless `limits` lists it.
 pub fn plan_of(measured: [Versine], proposed: [Versine], limits: [(Size, Limit)] = []) -> Plan {
@@ -10,6 +11,25 @@ pub fn plan_of(measured: [Versine], proposed: [Versine], limits: [(Size, Limit)]
     List.filled_by(measured.size, at => Station { name: "{at}", measured: measured[at] })
   for (at, limit) in limits { stations[at].limit = limit }
   Plan.new(stations, copy proposed)
+}
+
+// A survey with no limits, whose proposal is the measured versines.
+pub fn left_alone(measured: [Versine]) -> Plan { plan_of(measured, measured) }
+
+// A kink at station 2, and a bridge at station 4.
+pub fn kinked() -> Plan {
+  plan_of([0, 4, 16, 4, 8, 0], [0, 4, 16, 4, 8, 0], [(4, :bridge)])
+}
+
+const practice_curve: Str = embed "../curves/practice.csv"
+
+pub fn practice() -> Plan { survey_file.parse(practice_curve) }
+
+// With no limits, a slip takes many rounds to spread over a long curve.
+pub fn slipped(size: Size, at: Size, slip: Versine) -> Plan {
+  var plan = left_alone(List.filled_by(size, station => Versine(min(10 * station, 50))))
+  plan.propose(at, slip)
+  plan
 }
 
 pub fn range(side: Side, least: RangeEnd, most: RangeEnd) -> Limit {

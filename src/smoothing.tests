@@ -1,11 +1,11 @@
 import ./samples { RealSize, real_curve }
 
-fn as_measured(versines: [Versine]) -> Int { roughness(versines, versines) }
+fn survey_roughness(versines: [Versine]) -> Int { roughness(versines, versines) }
 
 test "a circle isn't rough, but a kink is, and so is each end of an even transition" {
-  expect as_measured([40, 40, 40, 40]) == 0 and as_measured([0, 5, 10, 15]) == 10
-  expect as_measured([40, 40, 43, 40, 40]) == 12
-  expect as_measured([7]) == 0
+  expect survey_roughness([40, 40, 40, 40]) == 0 and survey_roughness([0, 5, 10, 15]) == 10
+  expect survey_roughness([40, 40, 43, 40, 40]) == 12
+  expect survey_roughness([7]) == 0
 }
 
 test "the old track goes on as it was measured, whatever is proposed for the ends" {
@@ -27,16 +27,16 @@ test "averaging makes no new extreme, and is the same from either end" (versines
 test "averaging lifts the ends of a curve that's already even, and gains nothing" {
   even: List<Versine> = [0, 10, 20, 30, 30, 20, 10, 0]
   expect averaged(even) == [2, 10, 20, 28, 28, 20, 10, 2]
-  expect as_measured(even) == 40 and roughness(averaged(even), even) == 40
+  expect survey_roughness(even) == 40 and roughness(averaged(even), even) == 40
 }
 
 test "rounding can make an averaged curve a little rougher" {
   smooth: List<Versine> = [0, 2, 5, 7]
   expect averaged(smooth) == [0, 3, 4, 7]
-  expect as_measured(smooth) == 6 and roughness(averaged(smooth), smooth) == 10
+  expect survey_roughness(smooth) == 6 and roughness(averaged(smooth), smooth) == 10
 }
 
 test "averaging makes a measured curve less rough" (size: RealSize, seed: u64) {
   measured = real_curve(size, seed).measured()
-  expect roughness(averaged(measured), measured) < as_measured(measured)
+  expect roughness(averaged(measured), measured) < survey_roughness(measured)
 }

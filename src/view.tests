@@ -1,38 +1,16 @@
-// A Session runs the view with no terminal.
 import tasks
-import extra/tui { Frame, Style }
 import ./by_hand
-import ./samples { Samples, SmallVersine, marks_from, plan_of, plan_that_opens }
+import ./on_screen/lesson {
+  Lesson, click_on, corners, down, end, escape, frame_after, go_to, home, left, page_down, page_up,
+  proposed_after, quits_after, right, screen_after, single_spaced, style_of, top_lines, up,
+  wheel_down, wheel_up,
+}
+import ./samples {
+  Samples, SmallVersine, kinked, left_alone, marks_from, plan_of, plan_that_opens, practice,
+  slipped,
+}
 import ./survey
 import ./survey_file { limit_text }
-
-const escape = "\x1b"
-const up = "\x1b[A"
-const down = "\x1b[B"
-const right = "\x1b[C"
-const left = "\x1b[D"
-const home = "\x1b[H"
-const end = "\x1b[F"
-
-// A kink at station 2, and a bridge at station 4.
-fn kinked() -> Plan {
-  plan_of([0, 4, 16, 4, 8, 0], [0, 4, 16, 4, 8, 0], [(4, :bridge)])
-}
-
-fn render(edit session: ui.Session, edit app: App) -> Frame {
-  session.render((edit provider) => with ui.View = edit provider { show(edit app) })
-}
-
-fn frame_after(keys: Str, plan: Plan = kinked()) -> Frame {
-  var app = App.new(plan), session = ui.Session.new((80, 24))
-  session.send_keys(keys, uses_alt: false)
-  render(edit session, edit app)
-}
-
-// Returns the text on the screen after these keys, with single spaces between its words.
-fn screen_after(keys: Str, plan: Plan = kinked()) -> Text {
-  frame_after(keys, plan).text().lines().map(line => line.words().list().join(" ")).join("\n")
-}
 
 test "the screen shows the worksheet, and why a plan is refused" {
   screen = screen_after("", kinked().with_proposed([0, 7, 10, 8, 8, 0]))
@@ -76,8 +54,7 @@ test "names that differ only in the middle show that part, unless there's room f
     Up Main km 112+030 left rail,15,
     Up Main km 112+040 left rail,0,
     """)
-  var app = App.new(plan), session = ui.Session.new((120, 24))
-  wide = press(edit session, edit app, "").join("\n")
+  wide = screen_after("", plan, columns: 120)
   for at, station in plan.stations {
     expect screen_after("", plan).contains("\n112+0{at}0 {station.measured} ")
     expect wide.contains("\n{station.name} ") and Sheet(plan).report().contains(station.name)
@@ -100,9 +77,9 @@ test "whatever words surround a station's distance, its row shows that whole" (
   names =
     distances.map(distance => "Süd 本線 ".repeat(before) + distance + " left rail".repeat(after))
   plan = survey_file.parse("station,versine\n{names.map(name => "{name},9").join("\n")}")
-  var app = App.new(plan), session = ui.Session.new((columns, 24))
-  rows = press(edit session, edit app, "")
-    .filter_map(line => { line.strip_suffix(" 9 9 0 0 0 0").map(name => "{name}") })
+  rows = screen_after("", plan, columns)
+    .lines()
+    .filter_map(line => { line.strip_suffix(" 9 9 0 0 0 0 │").map(name => "{name}") })
 
   expect rows == distances or rows == names
   if names[0].size + 60 <= columns { expect rows == names }
@@ -113,10 +90,10 @@ test "a name hides no number or sentence, and is whole if there's room" (
   columns: ScreenWidth,
 ) {
   prefix = "x".repeat(width)
-  var app = App.new(named(prefix)), session = ui.Session.new((columns, 24))
+  var lesson = Lesson(named(prefix), columns)
   for key in [" ", down, " ", "s", escape, "w", escape, "7", "\r"] {
-    screen = press(edit session, edit app, key).join(" ")
-    expect screen.contains(commentary(app).words().list().join(" "))
+    screen = single_spaced(lesson.press(key))
+    expect screen.contains(single_spaced(commentary(lesson.app)))
     expect screen.count(" bridge") == 3  // The limit is beyond all the numbers.
     if width + 60 <= columns { expect screen.contains("{prefix}420 9 9 ") }
   }
@@ -127,8 +104,7 @@ test "the arrows choose a station" {
 }
 
 test "a screen of any size can be drawn" (columns: u8, rows: u8) {
-  var app = App.new(kinked()), session = ui.Session.new((Int(columns), Int(rows)))
-  _ = render(edit session, edit app)
+  _ = screen_after("", kinked(), columns, rows)
 }
 
 test "a carried millimeter shows what it would do, and changes nothing yet" {
@@ -181,17 +157,9 @@ test "an arrow finishes a typed versine even at an end of the survey" {
   expect proposed_after("{end}3{down}4\ru", practice())[20] == 3
 }
 
-const page_up = "\x1b[5~"
-const page_down = "\x1b[6~"
-const wheel_up = "\x1b[<64;5;10M"
-const wheel_down = "\x1b[<65;5;10M"
-
-// The first station is on the screen's eighth row.
-fn click_on(at: Size) -> Text { "\x1b[<0;5;{8 + at}M\x1b[<0;5;{8 + at}m" }
-
 test "every way of choosing a station first does what Enter would" {
   (at, typed) = (each(0, 2, 5), each("7", "7.5", "7\x7f"))
-  ways: List<Text> = [up, down, home, end, page_up, page_down, wheel_up, wheel_down, click_on(3)]
+  ways: List<Text> = [up, down, home, end, page_up, page_down, wheel_up, wheel_down, click_on(4)]
   way = each(ways)
 
   // At an end the wheel chooses no other station, and she goes on typing.
@@ -240,12 +208,6 @@ test "with the proposal that was loaded, q quits, whatever she's in the middle o
   loaded = kinked().with_proposed([1, 6, 10, 8, 5, 2])
   expect quits_after("{each("", "au", "9\r1\r")}{each(places())}q", loaded)
   expect not quits_after("rq", loaded)
-}
-
-fn quits_after(keys: Str, plan: Plan = kinked()) -> Bool {
-  var app = App.new(plan), session = ui.Session.new((80, 24))
-  _ = press(edit session, edit app, keys)
-  session.has_quit()
 }
 
 test "a slip onto q doesn't end the lesson" {
@@ -303,7 +265,7 @@ test "any other answer only takes her back to where she was" {
 
 test "neither the mouse nor a paste does anything during the question" {
   keys = "a{each(places())}"
-  meddling = "{wheel_down}{click_on(3)}{click_on(0)}\x1b[200~y\x1b[201~"
+  meddling = "{wheel_down}{click_on(4)}{click_on(1)}\x1b[200~y\x1b[201~"
   expect not quits_after("{keys}q{meddling}") and quits_after("{keys}q{meddling}y")
   expect frame_after("{keys}q{meddling}n").runs() == frame_after(keys).runs()
 }
@@ -315,20 +277,20 @@ test "a reset can be undone" {
 }
 
 test "no keys change the survey, and undo goes back through every plan" (choices: List<u8>) {
-  var app = App.new(kinked()), session = ui.Session.new((80, 24)), seen = List<Plan>()
-  _ = render(edit session, edit app)
+  var lesson = Lesson(kinked()), seen = List<Plan>()
+  _ = lesson.draw()
   for choice in choices.first_items(60) {
-    before = app.plan
-    events = session.active_events().filter(event => event is not :key(:char('u'), _))
-    session.send_event(events[choice % events.size])
-    _ = render(edit session, edit app)
-    expect app.plan.stations == kinked().stations
-    if app.plan != before { seen.push(before) }
+    before = lesson.app.plan
+    events = lesson.session.active_events().filter(event => event is not :key(:char('u'), _))
+    lesson.session.send_event(events[choice % events.size])
+    _ = lesson.draw()
+    expect lesson.app.plan.stations == kinked().stations
+    if lesson.app.plan != before { seen.push(before) }
   }
 
   for plan in reverse seen {
-    app.undo()
-    expect app.plan == plan
+    lesson.app.undo()
+    expect lesson.app.plan == plan
   }
 }
 
@@ -340,10 +302,6 @@ test "averaging proposes smoother versines, which may move a bridge" {
 test "the verdict says if an accepted plan gains nothing" {
   expect screen_after("").contains("curve ACCEPTED, but no smoother\n")
   expect screen_after("a", plan_of([0, 12, 0], [0, 12, 0])).contains("curve ACCEPTED\n")
-}
-
-fn style_of(frame: Frame, text: Str) -> Style? {
-  frame.runs().flat_map(line => line).first_where(run => run.text.contains(text))?.style
 }
 
 test "only what's met is green" {
@@ -384,25 +342,17 @@ test "following the suggestions frees the bridge, and keeps the curve smoother" 
 
 type LongSize = Int where 300 <= it <= 1000
 
-// With no limits, a slip takes many rounds to spread over a long curve.
-fn slipped(size: Size, at: Size, slip: survey.Versine) -> Plan {
-  measured = List.filled_by(size, station => survey.Versine(min(10 * station, 50)))
-  var plan = plan_of(measured, measured)
-  plan.propose(at, slip)
-  plan
-}
-
 test "no key keeps her waiting on a long curve" (size: LongSize, at: u16, slip: survey.Versine) {
   set_time_limit(120s)
   plan = slipped(size, at % size, slip)
-  var app = App.new(plan), session = ui.Session.new((80, 24))
-  _ = render(edit session, edit app)
-  for event in session.active_events() {
+  var lesson = Lesson(plan)
+  _ = lesson.draw()
+  for event in lesson.session.active_events() {
     // A test counts this time in steps, so it's the same on any machine.
     tasks.isolated(limits: tasks.Limits { cpu: :total(2s) }, () => {
-      var trial = App.new(plan), screen = ui.Session.new((80, 24))
-      screen.send_event(event)
-      _ = render(edit screen, edit trial)
+      var trial = Lesson(plan)
+      trial.session.send_event(event)
+      _ = trial.draw()
     })
   }
 }
@@ -411,22 +361,22 @@ test "a long search goes on by itself, and Escape gives it up" {
   plan = slipped(200, 50, 500)
   expect screen_after("s\r{escape}", plan) == screen_after("", plan)
 
-  var app = App.new(plan), session = ui.Session.new((80, 24))
-  expect press(edit session, edit app, "s").join(" ").contains("Looking for")
-  while app.mode is :searching(_) {
-    session.advance(1ms)
-    _ = render(edit session, edit app)
+  var lesson = Lesson(plan)
+  expect lesson.press("s").contains("Looking for")
+  while lesson.app.mode is :searching(_) {
+    lesson.session.advance(1ms)
+    _ = lesson.draw()
   }
 
-  expect render(edit session, edit app).text().contains("suggestions to go")
+  expect lesson.draw().text().contains("suggestions to go")
 }
 
 test "a long search waits during the question, and then goes on" {
-  var app = App.new(slipped(200, 50, 500)), session = ui.Session.new((80, 24))
-  _ = press(edit session, edit app, "1\rsq")
-  expect app.mode is :searching(_) and session.next_timeout() is none
-  _ = press(edit session, edit app, escape)
-  expect app.mode is :searching(_) and session.next_timeout() is not none
+  var lesson = Lesson(slipped(200, 50, 500))
+  _ = lesson.press("1\rsq")
+  expect lesson.app.mode is :searching(_) and lesson.session.next_timeout() is none
+  _ = lesson.press(escape)
+  expect lesson.app.mode is :searching(_) and lesson.session.next_timeout() is not none
 }
 
 test "the walkthrough hides the cells that it hasn't reached" {
@@ -445,15 +395,6 @@ test "a name of two lines doesn't hide the walkthrough's sum" {
 test "the walkthrough ends after the last shift" {
   expect screen_after("aw" + " ".repeat(23)).contains("Station 5: 2 ×")
   expect screen_after("aw" + " ".repeat(24)).contains("That's the whole worksheet.")
-}
-
-// The title with its verdict, and the line above the diagrams.
-fn top_lines(verdict: Str, measured: Int, proposed: Int) -> Text {
-  """
-    Smoothing a railway curve {verdict}
-    Measured versines, roughness {measured} Proposed versines, roughness {proposed}
-
-    """
 }
 
 test "the diagrams say how much smoother the proposal is" {
@@ -483,10 +424,6 @@ test "a lone station joins the old track on both sides" {
   expect_judged(lone, "ACCEPTED, but no smoother", 0, 0)
   expect screen_after("9\r", lone).starts_with(top_lines("NOT ACCEPTED", 0, 8))
 }
-
-const practice_curve: Str = embed "../curves/practice.csv"
-
-fn practice() -> Plan { survey_file.parse(practice_curve) }
 
 test "eleven averagings leave the practice curve rougher than two" {
   (presses, verdict, proposed) =
@@ -540,10 +477,11 @@ fn Paper.write(edit self, take after: List<Int>) {
 
 // `next` is the proposal that's being previewed, if there is one. While she's designing, `marked`
 // has the stations of her marks.
-fn Paper.expect_on(self, screen: [Text], next: List<Int>?, marked: [Int] = []) {
+fn Paper.expect_on(self, screen: Str, next: List<Int>?, marked: [Int] = []) {
   working = by_hand.work(@stations, @proposed)
   (title, moved) = if next is some(after) { ("Next", @movement(after)) } else { ("Moved", @moved) }
-  top = screen.find_where(line => line.contains(" Shift {title} Limit ")) else panic("no {title}")
+  lines = screen.lines()
+  top = lines.find_where(line => line.contains(" Shift {title} Limit ")) else panic("no {title}")
   for at, station in @stations {
     cells: List<Text> = [
       List
@@ -559,21 +497,23 @@ fn Paper.expect_on(self, screen: [Text], next: List<Int>?, marked: [Int] = []) {
       if working.is_over[at] { "✗" } else { "" },
       limit_text(station.limit),
     ]
-    expect screen[top + 1 + at] == cells.filter(cell => not cell.is_empty()).join(" ")
+    (row, bar) = lines[top + 1 + at].cut_last(' ')
+    expect (bar else "").contains("│")
+    expect row == cells.filter(cell => not cell.is_empty()).join(" ")
   }
 
   measured = @stations.sum(station => Int(station.measured))
-  expect screen.has("Total {measured} {@proposed.sum()} {@proposed.sum() - measured}")
-  expect screen.has(check_line_for(working))
-  expect screen.join("\n").starts_with(top_lines_by_hand(@stations, @proposed))
+  expect lines.has("Total {measured} {@proposed.sum()} {@proposed.sum() - measured}")
+  expect lines.has(check_line_for(working))
+  expect screen.starts_with(top_lines_by_hand(@stations, @proposed))
 }
 
 // Checks the screen that previews a design, and then writes the design down, if it's in range.
-fn Paper.design(edit self, marked: [Int], screen: [Text]) {
+fn Paper.design(edit self, marked: [Int], screen: Str) {
   measured = @stations.map(station => Int(station.measured))
   (circle, after) = by_hand.design(measured, @proposed, marked)
   if (after + [circle]).any(versine => versine.abs() > 9999) {
-    expect screen.has("With these marks, a versine would pass 9999 mm.")
+    expect screen.lines().has("With these marks, a versine would pass 9999 mm.")
     return @expect_on(screen, none, marked)
   }
 
@@ -585,7 +525,7 @@ fn Paper.design(edit self, marked: [Int], screen: [Text]) {
   }
 
   (sum, roughness) = (working.second_sums[after.size - 1], by_hand.roughness(measured, after))
-  expect screen.has(
+  expect screen.lines().has(
     "Next: a circle of {circle} mm, with Sum 2 ending at {sum}, {over}, and roughness {roughness}."
   )
   @expect_on(screen, after, marked)
@@ -616,21 +556,11 @@ fn check_line_for(working: by_hand.Working) -> Text {
   }
 }
 
-// Returns the lines on the screen after these keys, without the shifts' bars.
-fn press(edit session: ui.Session, edit app: App, keys: Str) -> List<Text> {
-  session.send_keys(keys, uses_alt: false)
-  render(edit session, edit app).text().lines().map(line => {
-    line.words().filter(word => not word.contains("│")).join(" ")
-  })
-}
-
-fn go_to(at: Size) -> Text { home + down.repeat(at) }
-
 test "every number on the screen is what she'd get by hand" (samples: Samples, actions: Actions) {
   size = samples.size
-  var app = App.new(plan_that_opens(samples)), session = ui.Session.new((160, 30))
+  var lesson = Lesson(plan_that_opens(samples), columns: 160, rows: 30)
   var paper = Paper {
-    stations: app.plan.stations.value,
+    stations: lesson.app.plan.stations.value,
     proposed: samples.map(sample => Int(sample.proposed)),
     moved: List.filled(size, 0),
   }
@@ -639,7 +569,7 @@ test "every number on the screen is what she'd get by hand" (samples: Samples, a
     keys = match action {
       :move(giver, taker) => {
         (from, to) = (giver % size, taker % size)
-        screen = press(edit session, edit app, "{go_to(from)} {go_to(to)}")
+        screen = lesson.press("{go_to(from)} {go_to(to)}")
         if from != to {
           paper.expect_on(screen, paper.after_move(from, to))
           paper.write(paper.after_move(from, to))
@@ -651,7 +581,7 @@ test "every number on the screen is what she'd get by hand" (samples: Samples, a
       :enter(at, versine) => {
         var after = copy paper.proposed
         after[at % size] = versine
-        paper.expect_on(press(edit session, edit app, "{go_to(at % size)}{versine}"), after)
+        paper.expect_on(lesson.press("{go_to(at % size)}{versine}"), after)
         paper.write(after)
         "\r"
       }
@@ -660,7 +590,7 @@ test "every number on the screen is what she'd get by hand" (samples: Samples, a
         stations = marks_from(picks, size)
         [start, one, two, three, four, last] = stations
         marking = "d{go_to(start)}[{go_to(last)}]{corners(one, two, three, four)}"
-        paper.design(stations, press(edit session, edit app, marking))
+        paper.design(stations, lesson.press(marking))
         "\r{escape}"  // If it's refused, she's still designing.
       }
       :repeat => {
@@ -680,7 +610,7 @@ test "every number on the screen is what she'd get by hand" (samples: Samples, a
       }
     }
 
-    paper.expect_on(press(edit session, edit app, keys), none)
+    paper.expect_on(lesson.press(keys), none)
   }
 }
 
@@ -703,34 +633,21 @@ test "a plan that closes is accepted however rough, and praised only if smoother
   expect screen_after("", plan).starts_with(top_lines_by_hand(plan.stations, proposed))
 }
 
-fn as_measured(measured: [survey.Versine]) -> Plan { plan_of(measured, measured) }
-
-fn simple_curve() -> Plan { as_measured([0, 1, 8, 23, 25, 35, 27, 21, 10, 0, 0]) }
-
-// The keys that put corners 1 to 4 at these stations.
-fn corners(one: Size, two: Size, three: Size, four: Size) -> Text {
-  "{go_to(one)}1{go_to(two)}2{go_to(three)}3{go_to(four)}4"
-}
-
-fn proposed_after(keys: Str, plan: Plan) -> List<survey.Versine> {
-  var app = App.new(plan), session = ui.Session.new((80, 24))
-  _ = press(edit session, edit app, keys)
-  app.plan.proposed
-}
+fn simple_curve() -> Plan { left_alone([0, 1, 8, 23, 25, 35, 27, 21, 10, 0, 0]) }
 
 test "a design is previewed, and Enter lays it out" {
   keys = "d{corners(1, 4, 6, 9)}"
-  var app = App.new(simple_curve()), session = ui.Session.new((80, 24))
-  screen = press(edit session, edit app, keys).join(" ")
+  var lesson = Lesson(simple_curve())
+  screen = single_spaced(lesson.press(keys))
   expect screen.contains(
     "circle of 30 mm, with Sum 2 ending at 0, no station over its limit, and roughness 40."
   )
-  expect screen.contains("Shift Next") and app.preview() == [0, 0, -2, 0, -4, 2, -2, 0, 0, 0, 0]
-  expect app.plan == simple_curve()
+  expect screen.contains("Shift Next")
+    and lesson.app.preview() == [0, 0, -2, 0, -4, 2, -2, 0, 0, 0, 0]
+  expect lesson.app.plan == simple_curve()
 
-  expect press(edit session, edit app, "\r")[0].ends_with("curve ACCEPTED")
-    and app.mode is :browsing
-  expect app.plan.proposed == [0, 0, 10, 20, 30, 30, 30, 20, 10, 0, 0]
+  expect lesson.press("\r").lines()[0].ends_with("curve ACCEPTED") and lesson.app.mode is :browsing
+  expect lesson.app.plan.proposed == [0, 0, 10, 20, 30, 30, 30, 20, 10, 0, 0]
 }
 
 test "one undo takes a design back, even if it was laid out twice" {
@@ -741,13 +658,11 @@ test "one undo takes a design back, even if it was laid out twice" {
 
 test "corners are tried on the practice curve, and suggestions repair the design" {
   (plan, first_try) = (practice(), "d{corners(1, 7, 12, 19)}")
-  expect screen_after(first_try, plan)
-    .replace("\n", " ")
+  expect single_spaced(screen_after(first_try, plan))
     .contains("63 mm, with Sum 2 ending at 94, 10 stations over their limits, and roughness 46.")
 
   keys = "{first_try}{go_to(13)}3"
-  expect screen_after(keys, plan)
-    .replace("\n", " ")
+  expect single_spaced(screen_after(keys, plan))
     .contains("61 mm, with Sum 2 ending at -44, 12 stations over their limits, and roughness 48.")
   expect proposed_after("{keys}\r", plan)
     == [0, 0, 10, 20, 30, 41, 51, 61, 61, 60, 60, 60, 61, 61, 51, 41, 30, 20, 10, 0, 0]
@@ -757,13 +672,13 @@ test "corners are tried on the practice curve, and suggestions repair the design
 
 test "a design puts a wrong total right" {
   (plan, keys) =
-    (as_measured([0, 14, 12, 34, 40]), "{go_to(2)}{each("", "99\r")}d{corners(0, 3, 3, 4)}\r")
+    (left_alone([0, 14, 12, 34, 40]), "{go_to(2)}{each("", "99\r")}d{corners(0, 3, 3, 4)}\r")
   expect proposed_after(keys, plan) == [0, 10, 20, 30, 40]
   expect screen_after(keys, plan).contains("curve ACCEPTED\n")
 }
 
 test "a reverse curve is laid out in two stretches" {
-  plan = as_measured([0, 12, 17, 22, 7, 2, -17, -28, -28, -17, 0])
+  plan = left_alone([0, 12, 17, 22, 7, 2, -17, -28, -28, -17, 0])
   first = "{go_to(5)}0\rd]{corners(0, 2, 3, 5)}\r"
   expect proposed_after(first, plan) == [0, 10, 20, 20, 10, 0, -17, -28, -28, -17, 0]
 
@@ -775,7 +690,7 @@ test "a reverse curve is laid out in two stretches" {
 }
 
 test "marks that give no design have no preview, and Enter does nothing" {
-  plan = as_measured([0, 9000, 9000, 9000, 0])
+  plan = left_alone([0, 9000, 9000, 9000, 0])
   (keys, reason) = each(
     ("1{end}4", "Corners 2 and 3 are unplaced"),
     (corners(0, 3, 2, 4), "out of order"),
@@ -817,7 +732,7 @@ test "the bottom line gives the keys for designing in full" {
 }
 
 test "marks show beside their stations, even where they share one" {
-  (plan, keys) = (as_measured([0, 14, 12, 34, 40]), "d{corners(0, 3, 3, 4)}")
+  (plan, keys) = (left_alone([0, 14, 12, 34, 40]), "d{corners(0, 3, 3, 4)}")
   expect screen_after(keys, plan)
     .contains(each("\n[1 0 0 0 ", "\n1 14 14 ", "\n2 12 12 ", "\n23 3 34 34 ", "\n4] 4 40 40 "))
   expect screen_after("d]4321", plan).contains("\n[1234] 0 0 0 ")
