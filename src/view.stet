@@ -165,7 +165,7 @@ fn commentary_lines(app: App) {
   })
 }
 
-fn commentary(app: App) -> Text {
+pub fn commentary(app: App) -> Text {
   next = app.pending().map(change => "Next: {change.describe(app.plan)}")
   match app.mode {
     :browsing | :reading_help => app.message

@@ -1,16 +1,15 @@
 import tasks
 import ./by_hand
-import ./on_screen/lesson {
-  Lesson, click_on, corners, down, end, escape, frame_after, go_to, home, left, page_down, page_up,
-  proposed_after, quits_after, right, screen_after, single_spaced, style_of, top_lines, up,
-  wheel_down, wheel_up,
-}
 import ./samples {
   Samples, SmallVersine, kinked, left_alone, marks_from, plan_of, plan_that_opens, practice,
   slipped,
 }
 import ./survey
 import ./survey_file { limit_text }
+import ./on_screen/lesson {
+  Lesson, corners, down, end, escape, frame_after, go_to, left, proposed_after, right, screen_after,
+  single_spaced, style_of, top_lines, up,
+}
 
 test "the screen shows the worksheet, and why a plan is refused" {
   screen = screen_after("", kinked().with_proposed([0, 7, 10, 8, 8, 0]))
@@ -23,80 +22,6 @@ test "the screen shows the worksheet, and why a plan is refused" {
 test "a long curve scrolls, and its large numbers are shown in full" {
   plan = plan_of(List.filled(100, survey.Versine(-9999)), List.filled(100, survey.Versine(9999)))
   expect screen_after(end, plan).contains("\n99 -9999 9999 19998 1999800 98990100 197980200")
-}
-
-// A flat curve whose stations are named by a prefix, and then 400, 410 and 420.
-fn named(prefix: Str) -> Plan {
-  rows = [400, 410, 420].map(meters => "{prefix}{meters},9,bridge")
-  survey_file.parse("station,versine,limit\n{rows.join("\n")}")
-}
-
-test "long names don't hide the side that a move shifts the track to" {
-  expect screen_after(" {down} s", named("Up Main km 123+")).contains("inward.")
-}
-
-test "long names that begin alike can be told apart" {
-  expect screen_after("", named("Up Main km 123+")).contains("\nUp Main km 123+410 9 9 ")
-  expect screen_after("", named("North Junction Up Main km 123+")).contains("\n123+410 9 9 ")
-}
-
-test "a name that's still too long loses its middle" {
-  expect screen_after("", named("Line 4 North_Junction_Up_Main_km_123+"))
-    .contains("\nNorth_Juncti…n_km_123+410 9 9 ")
-}
-
-test "names that differ only in the middle show that part, unless there's room for all" {
-  plan = survey_file.parse("""
-    station,versine,limit
-    Up Main km 112+000 left rail,0,
-    Up Main km 112+010 left rail,15,
-    Up Main km 112+020 left rail,10,out 10 to 30
-    Up Main km 112+030 left rail,15,
-    Up Main km 112+040 left rail,0,
-    """)
-  wide = screen_after("", plan, columns: 120)
-  for at, station in plan.stations {
-    expect screen_after("", plan).contains("\n112+0{at}0 {station.measured} ")
-    expect wide.contains("\n{station.name} ") and Sheet(plan).report().contains(station.name)
-  }
-
-  expect screen_after("7", plan).contains("Station Up Main km 112+000 left rail: 7_")
-}
-
-type PrefixWidth = Int where 0 <= it <= 70
-type ScreenWidth = Int where 80 <= it <= 200
-
-type WordCount = Int where 0 <= it <= 8
-
-test "whatever words surround a station's distance, its row shows that whole" (
-  before: WordCount,
-  after: WordCount,
-  columns: ScreenWidth,
-) {
-  distances = [990, 1000, 1010].map(meters => "{meters / 1000}+{(meters % 1000).zero_pad(3)}")
-  names =
-    distances.map(distance => "Süd 本線 ".repeat(before) + distance + " left rail".repeat(after))
-  plan = survey_file.parse("station,versine\n{names.map(name => "{name},9").join("\n")}")
-  rows = screen_after("", plan, columns)
-    .lines()
-    .filter_map(line => { line.strip_suffix(" 9 9 0 0 0 0 │").map(name => "{name}") })
-
-  expect rows == distances or rows == names
-  if names[0].size + 60 <= columns { expect rows == names }
-}
-
-test "a name hides no number or sentence, and is whole if there's room" (
-  width: PrefixWidth,
-  columns: ScreenWidth,
-) {
-  prefix = "x".repeat(width)
-  var lesson = Lesson(named(prefix), columns)
-  for key in [" ", down, " ", "s", escape, "w", escape, "7", "\r"] {
-    screen = single_spaced(lesson.press(key))
-    expect screen.contains(single_spaced(commentary(lesson.app)))
-    expect screen.count(" bridge") == 3  // The limit is beyond all the numbers.
-    if width + 60 <= columns { expect screen.contains("{prefix}420 9 9 ") }
-  }
 }
 
 test "the arrows choose a station" {
@@ -131,143 +56,6 @@ test "a millimeter that's put back, or given up, changes nothing" {
 test "a move past the largest versine is refused" {
   screen = screen_after(" {down} ", plan_of([5, 9999], [5, 9999]))
   expect screen.contains("from -9999 to 9999") and screen.contains("\n0 5 5 0")
-}
-
-test "a typed versine is proposed at Enter" {
-  expect screen_after("{down}-79\x7f").contains("Station 1: -7_")
-  expect screen_after("{down}-79\x7f\r").contains("\n1 4 -7 -11 -11 0 0")
-  expect screen_after("7{escape}") == screen_after("")
-}
-
-test "an arrow finishes a typed versine, and each one is undone by itself" {
-  (undos, versines) = each(("", [10, 20]), ("u", [10, 15]), ("uu", [2, 15]))
-  expect proposed_after("{down}10{down}20\r{undos}", practice())[1..3] == versines
-}
-
-test "an arrow refuses what Enter would, and still moves" {
-  keys = "{down}12.5{down}"
-  expect proposed_after(keys, practice()) == practice().proposed
-  expect screen_after(keys, practice()).contains("has to be a whole number")
-  expect ui.highlighted_text(frame_after(keys, practice())).trim().starts_with("2 ")
-}
-
-test "an arrow finishes a typed versine even at an end of the survey" {
-  expect proposed_after("3{up}4\r", practice())[0] == 4
-  expect proposed_after("3{up}4\ru", practice())[0] == 3
-  expect proposed_after("{end}3{down}4\ru", practice())[20] == 3
-}
-
-test "every way of choosing a station first does what Enter would" {
-  (at, typed) = (each(0, 2, 5), each("7", "7.5", "7\x7f"))
-  ways: List<Text> = [up, down, home, end, page_up, page_down, wheel_up, wheel_down, click_on(4)]
-  way = each(ways)
-
-  // At an end the wheel chooses no other station, and she goes on typing.
-  same_as: Text = if (at == 0 and way == wheel_up) or (at == 5 and way == wheel_down) {
-    ""
-  } else {
-    "\r{way}"
-  }
-
-  expect frame_after("{go_to(at)}{typed}{way}").runs()
-    == frame_after("{go_to(at)}{typed}{same_as}").runs()
-}
-
-test "a typed versine that's no number, or too large, is refused" {
-  screen = screen_after("{each("-", "1-1", "10000", "99999999999999999999")}\r")
-  expect screen.contains("from -9999 to 9999") and screen.contains("\nTotal 32 32 0")
-}
-
-test "half a millimeter is refused, and isn't read as ten times as much" {
-  screen = screen_after("12{each(".", ",")}5\r")
-  expect screen.contains("has to be a whole number") and screen.contains("\nTotal 32 32 0")
-}
-
-// Digits have a case of their own, so that they're drawn often.
-type Keystroke = digit(u8) | ascii(Printable) | other(Char)
-type Printable = u8 where ' ' <= it <= '~'
-
-test "whatever she types for a versine means what it would in a survey" (strokes: List<Keystroke>) {
-  var typed = "1"
-  for stroke in strokes.first_items(4) {
-    char = match stroke {
-      :digit(number) => Char('0' + number % 10)
-      :ascii(byte) => Char(byte)
-      :other(other) => other
-    }
-
-    // A control character isn't text, and q quits.
-    if not char.is_unsafe_to_print() and char != 'q' { typed.push_char(char) }
-  }
-
-  in_survey = survey_file.parse("versine\n{typed}").proposed[0] catch _ { 0 }
-  expect screen_after("{typed}\r", plan_of([0], [0])).contains("\nTotal 0 {in_survey} ")
-}
-
-test "with the proposal that was loaded, q quits, whatever she's in the middle of" {
-  loaded = kinked().with_proposed([1, 6, 10, 8, 5, 2])
-  expect quits_after("{each("", "au", "9\r1\r")}{each(places())}q", loaded)
-  expect not quits_after("rq", loaded)
-}
-
-test "a slip onto q doesn't end the lesson" {
-  expect not quits_after(each("aq", "aqq"), practice())
-  expect screen_after("aqq", practice()) == screen_after("a", practice())
-
-  keys = "aqq{down}1q{escape}0\r"
-  expect proposed_after(keys, practice())[1] == 10
-  expect quits_after("{keys}qy", practice()) and quits_after("auq", practice())
-}
-
-// The keys that take her to each place where she can be.
-fn places() -> List<Text> {
-  ["", "{down}1", " {down}", "s", "w ", "?{down}{down}", "d", "d1"]
-}
-
-test "no one key ends a lesson in which she has changed the proposal" {
-  place = each(places())
-  for key in u8(1)..=127 {
-    if key != 3 { expect not quits_after("a{place}{Char(key)}") }  // 3 is Ctrl-C.
-  }
-}
-
-test "wherever she is, q asks, and y quits" {
-  keys = "a{each(places())}q"
-  expect screen_after(keys).contains("Press y to quit") and quits_after("{keys}y")
-}
-
-test "any other answer only takes her back to where she was" {
-  keys = "a{each(places())}"
-  answers: List<Text> = [
-    "q",
-    "n",
-    "Y",
-    "a",
-    "u",
-    "2",
-    " ",
-    "\r",
-    "\t",
-    "\x7f",
-    "\x19",
-    escape,
-    down,
-    right,
-    end,
-    page_down,
-  ]
-  for answer in answers {
-    expect not quits_after("{keys}q{answer}y")
-    expect frame_after("{keys}q{answer}").runs() == frame_after(keys).runs()
-    expect frame_after("{keys}q{answer}{down}").runs() == frame_after("{keys}{down}").runs()
-  }
-}
-
-test "neither the mouse nor a paste does anything during the question" {
-  keys = "a{each(places())}"
-  meddling = "{wheel_down}{click_on(4)}{click_on(1)}\x1b[200~y\x1b[201~"
-  expect not quits_after("{keys}q{meddling}") and quits_after("{keys}q{meddling}y")
-  expect frame_after("{keys}q{meddling}n").runs() == frame_after(keys).runs()
 }
 
 test "a reset can be undone" {
@@ -371,25 +159,12 @@ test "a long search goes on by itself, and Escape gives it up" {
   expect lesson.draw().text().contains("suggestions to go")
 }
 
-test "a long search waits during the question, and then goes on" {
-  var lesson = Lesson(slipped(200, 50, 500))
-  _ = lesson.press("1\rsq")
-  expect lesson.app.mode is :searching(_) and lesson.session.next_timeout() is none
-  _ = lesson.press(escape)
-  expect lesson.app.mode is :searching(_) and lesson.session.next_timeout() is not none
-}
-
 test "the walkthrough hides the cells that it hasn't reached" {
   screen = screen_after("aw{right} ")
   expect screen.contains("\n1 4 6 2 3 · ·") and screen.contains("\n2 16 10 -6 · · ·")
   expect screen.contains("Step 2 of 4") and screen.contains("\nStation 1: 1 + 2 = 3\n")
   expect not screen.contains("✗ bridge")
   expect screen_after("aw{right}{left}") == screen_after("aw")
-}
-
-test "a name of two lines doesn't hide the walkthrough's sum" {
-  plan = survey_file.parse("station,versine,proposed\n\"14\nBridge\",4,7")
-  expect screen_after("w", plan).contains("\nStation 14 Bridge: 7 - 4 = 3\n")
 }
 
 test "the walkthrough ends after the last shift" {
@@ -739,20 +514,6 @@ test "marks show beside their stations, even where they share one" {
 
   screen = screen_after("{keys}{each("\r", escape)}", plan)
   expect screen.contains("\n3 34 ") and not screen.has('[') and not screen.has(']')
-}
-
-test "the marks push no number off the screen, and no column from its heading" (
-  width: PrefixWidth,
-) {
-  lines = frame_after("d]4321", named("x".repeat(width))).text().lines()
-  expect lines.count(line => line.contains(" bridge") and line.contains("│")) == 3
-
-  ends = [("Station", "Meas"), ("[1234]", " 9"), ("Total", " 27")].map(((first, measured)) => {
-    line = lines.first_where(shown => shown.trim().starts_with(first)) else panic("no {first}")
-    line.cut_text(measured).0.char_count() + measured.size
-  })
-
-  expect ends.all(at => at == ends[0])
 }
 
 // Only station 2 has a limit. The proposal shifts that station alone, by an even number.
