@@ -68,6 +68,17 @@ test "the worksheet is printed after SIGTERM too, with its stations' names" {
   expect Stdout.out.contains("\n      B    12     6    -6     -3      3      6\n")
 }
 
+test "the worksheet closes up the spaces in a name, and numbers a station that has none" {
+  run_as_written()
+  Env.arguments = ["curve.csv"]
+  Fs.files["curve.csv"] = copy "station,versine\nUp   Main  1,0\n,12\nC,0\n".bytes
+  Stdin.after(1s, "q")
+  expect main() == 0
+  for row in ["\nUp Main 1     0 ", "\n        1    12 ", "\n        C     0 "] {
+    expect Stdout.out.contains(row)
+  }
+}
+
 test "a bad command line is refused" {
   Env.arguments = ["one.csv", "two.csv"]
   expect main() == 2
@@ -109,6 +120,10 @@ test "a survey that no plan can meet is refused, with a line and a reason" {
     (
       "0,\n15,\n10,out 5 to 5\n15,\n0,",
       `line 4: no plan can meet "out 5 to 5", since shifts are always even`,
+    ),
+    (
+      "0,out 5 to 5\n15,\n10,\n15,\n0,",
+      `line 2: no plan can meet "out 5 to 5", since shifts are always even`,
     ),
     (
       "0,out 10 to 30\n15,\n10,\n15,\n0,",

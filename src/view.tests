@@ -1,5 +1,5 @@
 // The screen as a whole. Each thing that she can do on it has a file of tests in on_screen/.
-import ./samples { kinked, plan_of }
+import ./samples { kinked, plan_of, practice }
 import ./survey
 import ./on_screen/lesson { down, end, escape, frame_after, screen_after }
 
@@ -22,6 +22,14 @@ test "the arrows choose a station" {
 
 test "a screen of any size can be drawn" (columns: u8, rows: u8) {
   _ = screen_after("", kinked(), columns, rows)
+}
+
+test "the diagrams give way to the worksheet on a screen of 18 rows" {
+  (taller, shorter) =
+    (screen_after("", practice(), rows: 19), screen_after("", practice(), rows: 18))
+  expect taller.contains("\nMeasured versines, roughness 428 Proposed versines, roughness 428\n")
+  expect taller.contains("█")
+  expect not shorter.contains("roughness") and not shorter.contains("█")
 }
 
 test "a shift's bar points to the side that the heading gives" {

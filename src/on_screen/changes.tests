@@ -1,7 +1,12 @@
 // Moving millimeters, averaging, resetting and undoing.
 import ../plan { Plan }
-import ../samples { kinked, plan_of }
+import ../samples { kinked, plan_of, practice }
 import ./lesson { Lesson, down, escape, screen_after, up }
+
+test "a millimeter that's just been picked up says how to carry it" {
+  expect screen_after("{down} ", practice())
+    .contains("\nCarrying 1 mm from station 1. Use ↑ and ↓ to choose where it goes.\n")
+}
 
 test "a carried millimeter shows what it would do, and changes nothing yet" {
   screen = screen_after("{down} {down}{down}")

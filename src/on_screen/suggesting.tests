@@ -1,9 +1,9 @@
 // Asking for suggestions, waiting for them and following them.
 import tasks
 import extra/term_ui as ui
-import ../samples { kinked, slipped }
+import ../samples { kinked, plan_of, slipped }
 import ../survey
-import ./lesson { Lesson, escape, frame_after, screen_after }
+import ./lesson { Lesson, escape, frame_after, proposed_after, screen_after }
 
 test "a suggestion is shown before it's followed" {
   expect screen_after("1\rs").contains("1 suggestion to go. Next: 0 mm in place of 1 at station 0")
@@ -19,6 +19,18 @@ test "the station that a suggestion is about is selected" {
 test "following the suggestions frees the bridge, and keeps the curve smoother" {
   screen = screen_after("as" + "\r".repeat(10))
   expect screen.contains("curve ACCEPTED\n") and screen.contains("rejoins the old track")
+}
+
+test "of two repairs that are equally smooth, the later one is suggested" {
+  plan = plan_of([5, 5, 10, 0, 5], [5, 5, 9, 1, 5])
+  expect proposed_after("s\r", plan) == [5, 5, 9, 2, 4]
+}
+
+test "a suggested move can be repeated" {
+  plan = plan_of([0, 6, 5, 8, 0], [0, 5, 5, 9, 0])
+  expect proposed_after("s\r", plan) == [0, 6, 5, 8, 0]
+  expect proposed_after("s\r.", plan) == [0, 7, 5, 7, 0]
+  expect screen_after("s\r.", plan).contains("✗ Sum 2 ends at 2 ")
 }
 
 type LongSize = Int where 300 <= it <= 1000

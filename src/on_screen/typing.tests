@@ -47,6 +47,18 @@ test "every way of choosing a station first does what Enter would" {
     == frame_after("{go_to(at)}{typed}{same_as}").runs()
 }
 
+test "a click only finishes a typed versine if it's on another station" {
+  expect proposed_after("{go_to(3)}1{click_on(3)}0\r", practice())[3..5] == [10, 36]
+  expect proposed_after("{go_to(3)}1{click_on(4)}0\r", practice())[3..5] == [1, 0]
+}
+
+test "typing the versine that's already proposed leaves nothing to undo" {
+  keys = "{go_to(2)}15\r"
+  expect screen_after(keys, practice())
+    .contains("\n15 mm is already proposed at station 2, so nothing moves.\n")
+  expect screen_after("{keys}u", practice()).contains("\nThere's nothing to undo.\n")
+}
+
 test "a typed versine that's no number, or too large, is refused" {
   screen = screen_after("{each("-", "1-1", "10000", "99999999999999999999")}\r")
   expect screen.contains("from -9999 to 9999") and screen.contains("\nTotal 32 32 0")
