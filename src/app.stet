@@ -17,7 +17,7 @@ const out_of_range = "A versine has to be a whole number from -{max_versine} to 
 pub type Mode =
   | browsing
   | carrying(from: Size)  // The millimeter stays in the plan until it's put down.
-  | typing(at: Size, typed: Text)
+  | typing(typed: Text)   // a versine for the selected station
   | designing
   | searching(Progress)
   | suggesting(goal: Plan)
@@ -45,13 +45,15 @@ pub type App {
   claim @selected < @plan.size() and @last_effect.size == @plan.size()
   claim if @last_move is some(change) { change is :move(_, _) and change.fits(@plan) }
   claim match @mode {
-    :carrying(at) | :typing(at, _) => at < @plan.size()
+    :carrying(from) => from < @plan.size()
     :searching(progress) => progress.best.stations == @plan.stations
     :suggesting(goal) => goal.stations == @plan.stations and goal.is_accepted()
     else => true
   }
-  // A number that she's typing is always for the station that's highlighted.
-  claim if @mode is :typing(at, _) { at == @selected }
+  // The highlight stays on one station for as long as she's typing a number.
+  claim every method {
+    if old @mode is :typing(_) and @mode is :typing(_) { @selected == old @selected }
+  }
   // Whatever changes the proposal, the Moved column says how far each station went.
   claim every method {
     if @plan.proposed != (old @plan).proposed { @last_effect == effect(old @plan, @plan) }
@@ -86,13 +88,13 @@ pub fn App.new(take plan: Plan) -> App {
 pub fn App.select(edit self, at: Size) {
   require at < @plan.size()
   claim @selected == at
-  claim if old @mode is :typing(_, _) and at != old @selected {
+  claim if old @mode is :typing(_) and at != old @selected {
     @has_made((old self).pending(), old @plan)
   } else {
     @plan == old @plan
   }
 
-  if @mode is :typing(_, _) and at != @selected { @enter_versine() }
+  if @mode is :typing(_) and at != @selected { @finish_change() }
   @selected = at
 }
 
@@ -111,9 +113,14 @@ pub fn App.pending(self) -> Change? {
     if from == @selected { result is none } else { result == Change.move(from, @selected) }
   }
 
+  // A number that she's typing is always for the station that's highlighted.
+  claim if @mode is :typing(_) and result is some(change) {
+    change is :propose(at, _) and at == @selected
+  }
+
   match @mode {
     :carrying(from) if from != @selected => :move(from, @selected)
-    :typing(at, typed) => :propose(at, try parse_versine(typed))
+    :typing(typed) => :propose(@selected, try parse_versine(typed))
     :suggesting(goal) => suggestion.next_change(@plan.proposed, goal.proposed)
     else => none
   }
@@ -154,13 +161,17 @@ spec fn App.has_made(self, change: Change?, before: Plan) -> Bool {
 
 pub fn App.pick_up(edit self) { @mode = :carrying(@selected) }
 
-pub fn App.put_down(edit self) {
+// Puts down the millimeter that she's carrying, or proposes the versine that she has typed.
+pub fn App.finish_change(edit self) {
   claim @has_made((old self).pending(), old @plan)
   claim if old @mode is :carrying(_) { @plan.proposed.sum() == (old @plan).proposed.sum() }
 
-  pending = @pending()
-  @cancel()
-  if pending is some(change) { @make(change) }
+  match @pending() {
+    some(change) => @make(change)
+    none => if @mode is :typing(_) { @message = out_of_range }
+  }
+
+  @mode = :browsing
 }
 
 pub fn App.repeat_move(edit self) {
@@ -172,21 +183,13 @@ pub fn App.repeat_move(edit self) {
 
 pub fn App.type_char(edit self, char: Char) {
   @mode = match @mode {
-    :typing(at, typed) => :typing(at, "{typed}{char}")
-    else => :typing(@selected, "{char}")
+    :typing(typed) => :typing("{typed}{char}")
+    else => :typing("{char}")
   }
 }
 
 pub fn App.erase_char(edit self) {
-  if edit @mode is :typing(_, typed) { _ = typed.pop() }
-}
-
-pub fn App.enter_versine(edit self) {
-  claim @has_made((old self).pending(), old @plan)
-
-  pending = @pending()
-  @cancel()
-  if pending is some(change) { @make(change) } else { @message = out_of_range }
+  if edit @mode is :typing(typed) { _ = typed.pop() }
 }
 
 pub fn App.start_designing(edit self) { @mode = :designing }
@@ -214,7 +217,7 @@ pub fn App.lay_out(edit self) {
   }
 
   design = @pending_design() else return
-  @cancel()
+  @mode = :browsing
   @commit(design.plan, "The design is laid out, with a circle of {design.circle} mm.")
 }
 

@@ -34,8 +34,8 @@ pub fn show(edit app: App) {
 fn handle_keys(edit app: App) {
   match app.mode {
     :browsing => browsing_keys(edit app)
-    :carrying(_) => if ui.is_pressed(:char(' '), help: "put it down") { app.put_down() }
-    :typing(_, _) => if not app.is_asking_to_quit { typing_keys(edit app) }
+    :carrying(_) => if ui.is_pressed(:char(' '), help: "put it down") { app.finish_change() }
+    :typing(_) => if not app.is_asking_to_quit { typing_keys(edit app) }
     :designing => designing_keys(edit app)
     :searching(_) => if not app.is_asking_to_quit and ui.every("search", 1ms) {
       app.keep_searching()
@@ -116,14 +116,14 @@ fn walking_keys(edit app: App, stage: Stage) {
 }
 
 fn typing_keys(edit app: App) {
-  if ui.is_pressed(:enter, help: "propose it") { app.enter_versine() }
+  if ui.is_pressed(:enter, help: "propose it") { app.finish_change() }
   if ui.is_pressed(:backspace) { app.erase_char() }
 
   // These finish the number even at an end, where they'd choose no other station. They then go on
   // to the list.
   ui.intercept_keys(event => {
     if event is :key(:up | :down | :page_up | :page_down | :home | :end, :plain) {
-      app.enter_versine()
+      app.finish_change()
     }
 
     false
@@ -169,7 +169,7 @@ pub fn commentary(app: App) -> Text {
   next = app.pending().map(change => "Next: {change.describe(app.plan)}")
   match app.mode {
     :browsing | :reading_help => app.message
-    :typing(at, typed) => "Station {app.plan.stations[at].name}: {typed}_  {next else ""}"
+    :typing(typed) => "Station {app.plan.stations[app.selected].name}: {typed}_  {next else ""}"
     :designing => app.marks.describe(app.plan)
     :walking(stage) => Step { stage, at: app.selected }.explain(Sheet(app.plan))
     :searching(_) => "Looking for an accepted plan that's close to your proposal…"
