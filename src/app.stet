@@ -85,16 +85,17 @@ pub fn App.new(take plan: Plan) -> App {
   }
 }
 
+// Choosing any station, even the same one, first finishes a number that she's typing.
 pub fn App.select(edit self, at: Size) {
   require at < @plan.size()
   claim @selected == at
-  claim if old @mode is :typing(_) and at != old @selected {
+  claim if old @mode is :typing(_) {
     @has_made((old self).pending(), old @plan)
   } else {
     @plan == old @plan
   }
 
-  if @mode is :typing(_) and at != @selected { @finish_change() }
+  if @mode is :typing(_) { @finish_change() }
   @selected = at
 }
 

@@ -17,36 +17,59 @@ const min_rows_for_diagrams = 14
 
 const max_commentary_rows = 7
 
-// This runs several times for each key, so the plan may only change inside a key's handler.
+// This runs several times for each event. Drawing changes nothing, and the app only changes in
+// answer to a key, the mouse or the search's timer.
 pub fn show(edit app: App) {
+  var highlighted = app.selected
   title_line(app.plan)
   ui.with_size((columns, rows) => {
     if rows >= min_rows_for_diagrams { charts.versine_diagrams(app.plan, app.selected, rows / 4) }
-    app.select(sheet_view.show(app, Sheet(app.plan), columns))
+    highlighted = sheet_view.show(app, Sheet(app.plan), columns)
   })
 
   check_line(app.plan)
   commentary_lines(app)
-  handle_keys(edit app)
+  if app.mode is :reading_help { help_dialog(edit app) }
+
+  // All else waits during the question. Its dialog alone wouldn't stop a timer, or a handler that
+  // intercepts keys.
+  if app.is_asking_to_quit { quit_dialog(edit app) } else { handle_events(edit app, highlighted) }
   key_line(app)
 }
 
-fn handle_keys(edit app: App) {
+fn handle_events(edit app: App, highlighted: Size) {
+  choose_station(edit app, highlighted, is_by_key: app.mode is :typing(_) and is_list_key_pressed())
   match app.mode {
     :browsing => browsing_keys(edit app)
     :carrying(_) => if ui.is_pressed(:char(' '), help: "put it down") { app.finish_change() }
-    :typing(_) => if not app.is_asking_to_quit { typing_keys(edit app) }
+    :typing(_) => typing_keys(edit app)
     :designing => designing_keys(edit app)
-    :searching(_) => if not app.is_asking_to_quit and ui.every("search", 1ms) {
-      app.keep_searching()
-    }
+    :searching(_) => if ui.every("search", 1ms) { app.keep_searching() }
     :suggesting(_) => if ui.is_pressed(:enter, help: "follow it") { app.follow() }
     :walking(stage) => walking_keys(edit app, stage)
-    :reading_help => help_dialog(edit app)
+    :reading_help => {}  // Its dialog has its keys.
   }
 
   leaving_keys(edit app)
-  if app.is_asking_to_quit { quit_dialog(edit app) }
+}
+
+// The mouse only chooses a station by moving the highlight. The list's keys choose one even at an
+// end, where they can't move it, so they always finish a number.
+fn choose_station(edit app: App, highlighted: Size, is_by_key: Bool) {
+  claim if highlighted == (old app).selected and not is_by_key { identical(app, old app) }
+
+  if is_by_key or highlighted != app.selected { app.select(highlighted) }
+}
+
+// This only looks at the key, which then goes on to the list.
+fn is_list_key_pressed() -> Bool {
+  var is_pressed = false
+  ui.intercept_keys(event => {
+    is_pressed = event is :key(:up | :down | :page_up | :page_down | :home | :end, :plain)
+    false
+  })
+
+  is_pressed
 }
 
 fn leaving_keys(edit app: App) {
@@ -119,17 +142,8 @@ fn typing_keys(edit app: App) {
   if ui.is_pressed(:enter, help: "propose it") { app.finish_change() }
   if ui.is_pressed(:backspace) { app.erase_char() }
 
-  // These finish the number even at an end, where they'd choose no other station. They then go on
-  // to the list.
-  ui.intercept_keys(event => {
-    if event is :key(:up | :down | :page_up | :page_down | :home | :end, :plain) {
-      app.finish_change()
-    }
-
-    false
-  })
-
-  // A character that can't be in a number is kept too, or 12.5 would become 125. q still quits.
+  // A character that can't be in a number is kept too, or 12.5 would become 125. Only q is passed
+  // on, to `leaving_keys`.
   ui.on_event(event => {
     :key(:char(char), :plain) = event else return false
     if char == 'q' { return false }

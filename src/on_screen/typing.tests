@@ -82,7 +82,7 @@ test "whatever she types for a versine means what it would in a survey" (strokes
       :other(other) => other
     }
 
-    // A control character isn't text, and q quits.
+    // A control character isn't text, and q is for quitting.
     if not char.is_unsafe_to_print() and char != 'q' { typed.push_char(char) }
   }
 
