@@ -7,8 +7,7 @@ import ./marks { Mark, Marks, Refusal }
 import ./plan { OutOfRange, Plan }
 import ./smoothing
 import ./suggestion
-import ./survey { max_versine }
-import ./survey_file { parse_versine }
+import ./survey { max_versine, parse_versine }
 import ./walkthrough { Stage, Step }
 
 const welcome = "Propose smoother versines: type over them, or press a to average them. Then move millimeters between stations until all three checks pass."

@@ -1,5 +1,6 @@
 import random
 import ./by_hand
+import ./limit { Limit, unlimited }
 import ./samples {
   RealSize, Samples, crept_curve, plan_of, plan_that_opens, real_curve, settled_curve,
 }
@@ -85,7 +86,7 @@ fn working(plan: Plan) -> by_hand.Working {
 }
 
 // The accepted design for a curve of 201 stations, on which every fourth lies 10 mm out of line.
-fn long_design(limit_at_60: survey.Limit) -> Plan {
+fn long_design(limit_at_60: Limit) -> Plan {
   designed = List.filled_by(201, at => survey.Versine((5 * (min(at, 200 - at) - 2)).clamp(0, 60)))
   measured = List.filled_by(201, at => {
     survey.Versine(designed[at] + if 9 <= at <= 191 { [0, -5, 10, -5][at % 4] } else { 0 })
@@ -95,7 +96,7 @@ fn long_design(limit_at_60: survey.Limit) -> Plan {
 }
 
 test "a stray move on a long curve takes one suggestion" {
-  var plan = long_design(each(survey.unlimited, survey.Limit.bridge))
+  var plan = long_design(each(unlimited, Limit.bridge))
   expect plan.is_accepted() and plan.measured().sum() == 11040
   plan.move_millimeter(100, 101)
   (count, end) = suggested(plan)
@@ -104,14 +105,14 @@ test "a stray move on a long curve takes one suggestion" {
 }
 
 test "a stray millimeter on a long curve is taken off again" {
-  var plan = long_design(survey.unlimited)
+  var plan = long_design(unlimited)
   plan.propose(100, 61)
   (count, end) = suggested(plan)
-  expect count == 1 and end == long_design(survey.unlimited)
+  expect count == 1 and end == long_design(unlimited)
 }
 
 test "three stray moves on a long curve leave the track near its design" {
-  var plan = long_design(each(survey.unlimited, survey.Limit.bridge))
+  var plan = long_design(each(unlimited, Limit.bridge))
   for from in [50, 100, 150] { plan.move_millimeter(from, from + 1) }
   (count, end) = suggested(plan)
   expect count <= 3 and sheet.outcome(end) == "ACCEPTED"

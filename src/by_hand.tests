@@ -1,6 +1,7 @@
 // The hand method as SPEC.md gives it, for other tests to compare with. It calls none of the
 // program's code, so that one slip can't change both.
-import ./survey { Limit, Station }
+import ./limit { Limit }
+import ./survey { Station }
 
 pub data Working {
   differences: List<Int>,

@@ -1,4 +1,5 @@
 import ./by_hand
+import ./limit { Side, unlimited }
 import ./samples { RealSize, Samples, crept_curve, plan_from, plan_of, range, real_curve }
 
 fn accepted_plan_near(proposal: Plan) -> Plan {
@@ -36,7 +37,7 @@ test "a range is met, even if that takes a versine beyond any that's measured or
 
 test "the shift that a range demands is spread along the curve, and leaves no kink" {
   circle = List.filled(41, Versine(50))
-  plan = plan_of(circle, circle, [(20, range(each(survey.Side.all), 100, 120))])
+  plan = plan_of(circle, circle, [(20, range(each(Side.all), 100, 120))])
   expect accepted_plan_near(plan).proposed.all(versine => 49 <= versine <= 51)
 }
 
@@ -77,7 +78,7 @@ test "any proposal can be closed, with no new extreme unless a range forces a sh
 test "with no range, any proposal can be closed with no new extreme" (samples: Samples) {
   var plain = copy samples
   for at, sample in samples {
-    if sample.limit is :range(_, _) { plain[at].limit = survey.unlimited }
+    if sample.limit is :range(_, _) { plain[at].limit = unlimited }
   }
 
   plan = plan_from(plain)

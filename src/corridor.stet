@@ -7,7 +7,8 @@
 //
 // The two sides mirror each other. Where a function takes a side, its offsets count toward that
 // side.
-import ./survey { Side, Versine, max_stations, max_versine }
+import ./limit { Side }
+import ./survey { Versine, max_stations, max_versine }
 import ./worksheet { max_shift }
 
 part corridor_proof

@@ -1,3 +1,4 @@
+import ./limit { Limit }
 import ./samples { plan_of }
 
 test "a move takes from one station and gives to another" {
@@ -30,7 +31,7 @@ test "track that meets the old line at an angle is refused" {
 
 test "a plan that closes is accepted only within its limits" {
   // The middle station moves 6 mm inward.
-  cases: List<(survey.Limit, Bool)> = [
+  cases: List<(Limit, Bool)> = [
     (:room(6, 0), true),
     (:room(none, 0), true),
     (:room(5, 100), false),
@@ -47,7 +48,7 @@ test "the track may move on both sides of a bridge" {
 
 test "every station that's over its limit is counted" {
   // The shifts are 0, 2, 4 and so on, and only the first of these bridges stays put.
-  bridges = List.filled_by(9, at => (Size(at), survey.Limit.bridge))
+  bridges = List.filled_by(9, at => (Size(at), Limit.bridge))
   plan = plan_of([0, 0, 0, 0, 0, 0, 0, 0, 0, 0], [1, 0, 0, 0, 0, 0, 0, 0, 0, 0], bridges)
   expect plan.verdict() == Verdict { first_sum: 1, second_sum: 9, over_limit: 8 }
 }

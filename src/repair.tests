@@ -1,3 +1,4 @@
+import ./limit { Limit }
 import ./samples { plan_of, range }
 
 test "of several moves that would close the curve, the smoothest is taken" {
@@ -11,7 +12,7 @@ test "a straight is only bent the wrong way if no other millimeter will do" {
 }
 
 test "a millimeter that would break a limit, or pass 9999, is no repair" {
-  limit = each(survey.Limit.bridge, range(:inward, 0, 4))
+  limit = each(Limit.bridge, range(:inward, 0, 4))
   expect find(plan_of([0, 9, 1], [0, 11, 0], [(1, limit)])) is none
   expect find(plan_of([-9999, 9, 1], [-9999, 11, 0])) is none
   expect find(plan_of([9998, 9999], [9999, 9998]))?.proposed == [9998, 9999]

@@ -1,8 +1,9 @@
 // Plans for the other tests to work on.
 import random
 import ./by_hand
+import ./limit { Limit, Range, RangeEnd, Side, unlimited }
 import ./plan { Plan }
-import ./survey { Limit, Range, RangeEnd, Side, Station, Versine, unlimited }
+import ./survey { Station, Versine }
 import ./survey_file
 
 // Each station is named after its position, and is unlimited unless `limits` lists it.

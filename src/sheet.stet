@@ -2,7 +2,6 @@
 import unicode
 import ./plan { Plan, Verdict }
 import ./smoothing { roughness, roughness_by_hand }
-import ./survey_file { limit_text }
 import ./worksheet { Row, first_sum_at, second_sum_at }
 
 pub table Column | title: Str {
@@ -110,7 +109,7 @@ pub fn Sheet.report(self) -> Text {
   lines.push(["Station"] + Column.all.map(column => "{column.title}") + ["Limit"])
   for at, station in @plan.stations {
     fault = if @is_short(at) { " (short)" } else if @is_over_limit(at) { " (over)" } else { "" }
-    limit = limit_text(station.limit) + fault
+    limit = station.limit.text() + fault
     lines.push([station.name] + Column.all.map(column => "{@cell(column, at)}") + [limit])
   }
 

@@ -1,5 +1,5 @@
+import ./limit { Limit }
 import ./samples { plan_of }
-import ./survey
 
 test "the report has every number, and says what's wrong" {
   expect Sheet(plan_of([0, 12, 0], [3, 5, 4], [(1, :bridge)])).report() == """
@@ -16,7 +16,7 @@ test "the report has every number, and says what's wrong" {
 }
 
 test "the report counts the stations that it marks as over their limits" {
-  limits: List<(Size, survey.Limit)> = [(1, :room(2, 0)), (2, :room(3, none)), (3, :bridge)]
+  limits: List<(Size, Limit)> = [(1, :room(2, 0)), (2, :room(3, none)), (3, :bridge)]
   report = Sheet(plan_of([0, 0, 0, 0], [1, 0, 0, 0], limits)).report()
   expect report.count("(over)") == 2 and report.contains("\n✗ Over the limit at 2 stations\n")
 }

@@ -7,7 +7,6 @@ import ./charts
 import ./names { without_middle, without_shared_words }
 import ./sheet { Column, Sheet }
 import ./styles
-import ./survey_file { limit_text }
 import ./walkthrough { Role, Step }
 
 // A longer name is cut short if it would push the numbers or the bars off the screen.
@@ -59,7 +58,7 @@ fn has_total(column: Column) -> Bool { column is :measured | :proposed | :differ
 
 fn measure(sheet: Sheet, names: [Text], effect: [Int], marks: Size, columns: Size) -> Widths {
   var limit = "Limit".size
-  for station in sheet.plan.stations { limit = max(limit, limit_text(station.limit).size) }
+  for station in sheet.plan.stations { limit = max(limit, station.limit.text().size) }
 
   numbers = Column.all.map(column => {
     var values = sheet.column(column)
@@ -142,7 +141,7 @@ fn station_line(
     }
 
     (flag, style) = if is_over { ("✗", styles.bad) } else { (" ", styles.plain) }
-    ui.label("{flag} {limit_text(station.limit)}", style: style, width: :fixed(widths.limit + 2))
+    ui.label("{flag} {station.limit.text()}", style: style, width: :fixed(widths.limit + 2))
     if has_shift {
       ui.canvas(height: :fixed(1), (edit frame) => {
         color = if is_over { styles.bad } else { styles.good }

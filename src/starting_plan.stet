@@ -1,7 +1,8 @@
 // Finds an accepted plan for the search to start from, whatever the trainee has proposed.
 import ./corridor { Gate, Offset, passes }
+import ./limit { Limit }
 import ./plan { Plan }
-import ./survey { Limit, Versine }
+import ./survey { Versine }
 import ./worksheet { first_sum_at, max_shift, second_sum_at }
 
 part starting_plan_proof

@@ -1,4 +1,5 @@
 import ./by_hand
+import ./limit { Side }
 import ./samples { plan_of, range }
 
 fn start(measured: [Versine], limits: [(Size, Limit)]) -> List<Versine>? {
@@ -16,7 +17,7 @@ test "a station is shifted to the nearest even number in its range" {
 }
 
 test "no plan moves an end, or shifts by an odd number" {
-  side = each(survey.Side.all)
+  side = each(Side.all)
   expect start([0, 15, 0], [(each(0, 2), range(side, 1, 30))]) is none
   expect start([7], [(0, range(side, 1, 30))]) is none
   expect start([0, 15, 0], [(1, range(side, 5, 5))]) is none

@@ -1,4 +1,5 @@
 import ./by_hand
+import ./limit { Side }
 import ./samples { RealSize, range, real_curve }
 
 fn refusal(text: Str) -> Text {
@@ -25,7 +26,7 @@ test "a real curve reads back with every station and limit" (size: RealSize, see
   plan = real_curve(size, seed)
   var text = "station,versine,limit,proposed\n"
   for at, station in plan.stations {
-    text += "{station.name},{station.measured},{limit_text(station.limit)},{plan.proposed[at]}\n"
+    text += "{station.name},{station.measured},{station.limit.text()},{plan.proposed[at]}\n"
   }
 
   expect parse(text) == plan
@@ -115,7 +116,7 @@ test "a survey is refused just when no plan meets its ranges, and names the firs
   var stations = List.filled(ranges.size, Station { name: "", measured: 0 })
   for at, drawn in ranges {
     if drawn is some((side, least, more)) { stations[at].limit = range(side, least, least + more) }
-    text += "0,{limit_text(stations[at].limit)}\n"
+    text += "0,{stations[at].limit.text()}\n"
     if expected == "accepted" and not by_hand.has_a_plan(stations) {
       expected = "{at + 2}: no plan can meet"
     }
@@ -133,10 +134,6 @@ test "a range is the whole of its cell" {
 test "a file with no survey in it is refused" {
   expect refusal(each("", "1\n2\n")) == "1: there's no column named versine"
   expect refusal("versine\n").ends_with("there are no stations")
-}
-
-test "a limit reads back as it's shown" (limit: Limit) {
-  expect parse_limit(limit_text(limit)) == limit
 }
 
 test "no text makes the reader panic" (rows: Text) {

@@ -3,7 +3,6 @@
 import ../by_hand
 import ../samples { Samples, SmallVersine, marks_from, plan_of, plan_that_opens }
 import ../survey
-import ../survey_file { limit_text }
 import ./lesson { Lesson, corners, end, escape, go_to, screen_after, top_lines }
 
 fn top_lines_by_hand(stations: [survey.Station], proposed: [Int]) -> Text {
@@ -76,7 +75,7 @@ fn Paper.expect_on(self, screen: Str, next: List<Int>?, marked: [Int] = []) {
       "{working.first_sums[at]} {working.second_sums[at]} {working.shifts[at]}",
       if moved[at] > 0 { "+{moved[at]}" } else if moved[at] < 0 { "{moved[at]}" } else { "" },
       if working.is_over[at] { "✗" } else { "" },
-      limit_text(station.limit),
+      station.limit.text(),
     ]
     (row, bar) = lines[top + 1 + at].cut_last(' ')
     expect (bar else "").contains("│")
