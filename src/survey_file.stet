@@ -1,9 +1,9 @@
 // Reads a survey from CSV, with a row for each station. README.md describes the columns.
 import csv
 import unicode
-import ./limit { Limit, parse_limit }
+import ./limit { parse_limit }
+import ./obstacle
 import ./plan { Plan }
-import ./starting_plan
 import ./survey { Station, Versine, max_stations, max_versine, parse_versine }
 
 const columns: List<Text> = ["station", "versine", "limit", "proposed"]
@@ -55,35 +55,11 @@ fn read_plan(text: Str) -> Plan {
 
   if stations.is_empty() { fail invalid(reader, "there are no stations") }
   plan = Plan.new(stations, proposed)
-  check_ranges(plan, lines)
+  if obstacle.find(plan) is some(found) {
+    fail Invalid { line: lines[found.at], reason: found.reason }
+  }
+
   plan
-}
-
-// `lines` has each station's line in the file.
-fn check_ranges(plan: Plan, lines: [Size]) {
-  require lines.size == plan.size()
-  claim fails == plan.has_impossible_limits()
-
-  if starting_plan.find(plan) is not none { return }
-  for at, station in plan.stations {
-    why = why_unmeetable(station.limit, is_end: at == 0 or at == plan.size() - 1) else continue
-    reason = "no plan can meet \"{station.limit.text()}\", since {why}"
-    fail Invalid { line: lines[at], reason }
-  }
-
-  first = plan.stations.find_where(station => not station.limit.allows(0))
-  fail Invalid {
-    line: lines[first else panic("the track could have been left alone")],
-    reason: "meeting the ranges would take a versine past {max_versine} mm",
-  }
-}
-
-// Why no plan can meet this limit, whatever the rest of the survey is.
-fn why_unmeetable(limit: Limit, is_end: Bool) -> Text? {
-  :range(_, range) = limit else return none
-  if range.least == range.most and range.least % 2 == 1 { return "shifts are always even" }
-  if is_end and range.least > 0 { return "an end station can't move" }
-  none
 }
 
 fn invalid(reader: csv.Reader, reason: Str) -> Invalid { Invalid { line: reader.line, reason } }
