@@ -25,7 +25,8 @@ pub type Limit =
 
 pub const unlimited: Limit = :room(none, none)
 
-// This is `allows` for proofs, whose numbers can be of any size.
+// What a limit allows, for claims. It's kept apart from `bounds`, so that one slip can't change
+// both.
 pub spec fn Limit.covers(self, shift: Int) -> Bool {
   if self is :range(side, range) {
     return range.least <= (if side is :inward { shift } else { -shift }) <= range.most
@@ -35,30 +36,46 @@ pub spec fn Limit.covers(self, shift: Int) -> Bool {
   not ((inward is some(most) and shift > most) or (outward is some(far) and -shift > far))
 }
 
+// The shifts from `lowest` to `highest`, including both.
+pub data Bounds { lowest: Int, highest: Int }
+
+// A side that's unlimited is bounded only by the size of an Int.
+pub fn Limit.bounds(self) -> Bounds {
+  match self {
+    :bridge => Bounds { lowest: 0, highest: 0 }
+    :room(inward, outward) => Bounds {
+      lowest: outward.map(most => -most) else Int.min_value(),
+      highest: inward else Int.max_value(),
+    }
+    :range(:inward, range) => Bounds { lowest: range.least, highest: range.most }
+    :range(:outward, range) => Bounds { lowest: -range.most, highest: -range.least }
+  }
+}
+
 pub fn Limit.allows(self, shift: Int) -> Bool {
   // The track can stay where it is unless a range says otherwise, and on a bridge it has to.
   claim if shift == 0 { result == not (self is :range(_, range) and range.least > 0) }
   claim if self is :bridge { result == (shift == 0) }
   claim result == @covers(shift)
 
-  match self {
-    :bridge => shift == 0
-    :room(some(inward), _) if shift > inward => false
-    :room(_, some(outward)) if shift < -outward => false
-    :room(_, _) => true
-    :range(:inward, range) => range.least <= shift <= range.most
-    :range(:outward, range) => -range.most <= shift <= -range.least
-  }
+  bounds = @bounds()
+  bounds.lowest <= shift <= bounds.highest
 }
 
-// Whether a shift doesn't reach its range, or is to the wrong side.
-pub fn Limit.is_short(self, shift: Int) -> Bool {
+// How a shift stands to its limit. It's short if it doesn't reach its range, or is to the wrong
+// side.
+pub type Fit = within | short | over
+
+pub fn Limit.fit(self, shift: Int) -> Fit {
+  claim (result is :within) == @covers(shift)
+
   // A shift that breaks a range is short unless it's beyond the far end. No other is.
-  claim result
+  claim (result is :short)
     == (self is :range(side, range)
       and not @covers(shift)
       and (if side is :inward { shift } else { -shift }) <= range.most)
 
-  :range(side, range) = self else return false
-  if side is :inward { shift < range.least } else { shift > -range.least }
+  if @allows(shift) { return :within }
+  too_far: Side = if shift > @bounds().highest { :inward } else { :outward }
+  if self is :range(side, _) and side != too_far { :short } else { :over }
 }

@@ -79,17 +79,18 @@ pub fn Plan.rows(self) -> List<Row> {
 
 pub spec fn Plan.shift_by_hand(self, at: Int) -> Int { 2 * second_sum_at(@differences(), at) }
 
-pub spec fn Plan.shifts_too_far(self, at: Int) -> Bool {
+pub spec fn Plan.breaks_limit(self, at: Int) -> Bool {
   0 <= at < @size() and not @stations[at].limit.covers(@shift_by_hand(at))
 }
 
-// How a plan stands: where its two running sums end, and how many stations shift too far.
+// How a plan stands: where its two running sums end, and how many stations break their limits. The
+// screen calls them all over their limits, even those that are short.
 pub data Verdict { first_sum: Int, second_sum: Int, over_limit: Size }
 
 pub fn Plan.verdict(self) -> Verdict {
   claim result.first_sum == first_sum_at(@differences(), @size() - 1)
   claim result.second_sum == second_sum_at(@differences(), @size() - 1)
-  claim result.over_limit == range_list(0, @size()).count(at => @shifts_too_far(at))
+  claim result.over_limit == range_list(0, @size()).count(at => @breaks_limit(at))
   claim (result.over_limit == 0)
     == every at, station in @stations { station.limit.covers(@shift_by_hand(at)) }
 

@@ -1,5 +1,6 @@
 // A plan's worksheet as columns of numbers, and its verdict in words.
 import unicode
+import ./limit { Fit }
 import ./plan { Plan, Verdict }
 import ./smoothing { roughness, roughness_by_hand }
 import ./worksheet { Row, first_sum_at, second_sum_at }
@@ -46,14 +47,11 @@ pub fn Sheet.column(self, column: Column) -> List<Int> {
   List.filled_by(@plan.size(), at => @cell(column, at))
 }
 
-pub fn Sheet.is_over_limit(self, at: Size) -> Bool {
-  claim result == @plan.shifts_too_far(at)
+pub fn Sheet.fit(self, at: Size) -> Fit {
+  claim (result is not :within) == @plan.breaks_limit(at)
 
-  not @plan.stations[at].limit.allows(@rows[at].shift)
+  @plan.stations[at].limit.fit(@rows[at].shift)
 }
-
-// Such a station is counted among those over their limits too.
-pub fn Sheet.is_short(self, at: Size) -> Bool { @plan.stations[at].limit.is_short(@rows[at].shift) }
 
 // One of the three conditions for accepting a plan.
 pub data Check { is_met: Bool, text: Text }
@@ -108,12 +106,17 @@ pub fn Sheet.report(self) -> Text {
   var lines = List<List<Text>>()
   lines.push(["Station"] + Column.all.map(column => "{column.title}") + ["Limit"])
   for at, station in @plan.stations {
-    fault = if @is_short(at) { " (short)" } else if @is_over_limit(at) { " (over)" } else { "" }
-    limit = station.limit.text() + fault
+    limit = station.limit.text() + fault_label(@fit(at))
     lines.push([station.name] + Column.all.map(column => "{@cell(column, at)}") + [limit])
   }
 
   grid = unicode.format_table(lines, List.filled(1 + Column.all.size, unicode.Align.right))
   conditions = checks(@plan.verdict()).map(check => check.text).join("\n")
   "{grid}\n{conditions}\n{outcome(@plan)}"
+}
+
+table fault_label(fit: Fit) -> Str {
+  :within => ""
+  :short  => " (short)"
+  :over   => " (over)"
 }

@@ -119,7 +119,7 @@ fn station_line(
 ) {
   station = sheet.plan.stations[at]
   has_shift = role(step, :shift, at) is not :blank
-  is_over = has_shift and sheet.is_over_limit(at)
+  breaks_limit = has_shift and sheet.fit(at) is not :within
   ui.row(gap: 1, () => {
     marks_cell(marks, widths)
     cell(without_middle(name, widths.name), widths.name)
@@ -129,7 +129,7 @@ fn station_line(
         :blank => cell("·", width, styles.muted)
         :answer => cell(number, width, styles.accent)
         :operand => cell(number, width, styles.operand)
-        :written if column is :shift and is_over => cell(number, width, styles.bad)
+        :written if column is :shift and breaks_limit => cell(number, width, styles.bad)
         :written => cell(number, width)
       }
     }
@@ -140,11 +140,11 @@ fn station_line(
       cell("", widths.effect)
     }
 
-    (flag, style) = if is_over { ("✗", styles.bad) } else { (" ", styles.plain) }
+    (flag, style) = if breaks_limit { ("✗", styles.bad) } else { (" ", styles.plain) }
     ui.label("{flag} {station.limit.text()}", style: style, width: :fixed(widths.limit + 2))
     if has_shift {
       ui.canvas(height: :fixed(1), (edit frame) => {
-        color = if is_over { styles.bad } else { styles.good }
+        color = if breaks_limit { styles.bad } else { styles.good }
         charts.draw_shift(edit frame, sheet.cell(:shift, at), widths.largest_shift, color)
       })
     }

@@ -1,6 +1,5 @@
 // Finds an accepted plan for the search to start from, whatever the trainee has proposed.
 import ./corridor { Gate, Offset, passes }
-import ./limit { Limit }
 import ./plan { Plan }
 import ./survey { Versine }
 import ./worksheet { first_sum_at, max_shift, second_sum_at }
@@ -47,22 +46,13 @@ pub fn gate_for(plan: Plan, at: Size) -> Gate {
   claim is_gate_for(result, plan, at)
 
   station = plan.stations[at]
-  (lowest, highest) = shifts_within(station.limit)
+  bounds = station.limit.bounds()
 
   // A plan that closes moves neither end.
   reach = if at == 0 or at == plan.size() - 1 { 0 } else { max_shift }
   Gate {
     measured: station.measured,
-    low: Offset(max(lowest, -reach).ceil_div(2)),
-    high: Offset(min(highest, reach).floor_div(2)),
-  }
-}
-
-fn shifts_within(limit: Limit) -> (Int, Int) {
-  match limit {
-    :bridge => (0, 0)
-    :room(inward, outward) => (-(outward else max_shift), inward else max_shift)
-    :range(:inward, range) => (range.least, range.most)
-    :range(:outward, range) => (-range.most, -range.least)
+    low: Offset(max(bounds.lowest, -reach).ceil_div(2)),
+    high: Offset(min(bounds.highest, reach).floor_div(2)),
   }
 }

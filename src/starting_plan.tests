@@ -1,5 +1,5 @@
 import ./by_hand
-import ./limit { Side }
+import ./limit { Limit, Side }
 import ./samples { plan_of, range }
 
 fn start(measured: [Versine], limits: [(Size, Limit)]) -> List<Versine>? {

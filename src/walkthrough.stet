@@ -1,6 +1,7 @@
 // Fills in the worksheet a cell at a time, down each column in turn, and says how each was worked
 // out.
 import ./change { sideways }
+import ./limit { Fit }
 import ./sheet { Column, Sheet }
 
 pub table Stage | column: Column | rule: Str {
@@ -72,11 +73,17 @@ fn Step.meaning(self, sheet: Sheet) -> Text {
     :sum_once if is_last => ", so the track ends at an angle to the old line."
     :sum_again if is_last and answer == 0 => ", so the track ends on the old line."
     :sum_again if is_last => ", so the track ends off the old line."
-    :double if answer == 0 and sheet.is_short(@at) => ", which is short of the limit."
-    :double if sheet.is_short(@at) => ", or {sideways(answer)}, which is short of the limit."
-    :double if answer == 0 => ", so the track stays where it is."
-    :double if sheet.is_over_limit(@at) => ", or {sideways(answer)}, which is over the limit."
-    :double => ", or {sideways(answer)}."
+    :double => shift_meaning(answer, sheet.fit(@at))
     else => ""
+  }
+}
+
+fn shift_meaning(shift: Int, fit: Fit) -> Text {
+  in_words: Text = if shift == 0 { "" } else { ", or {sideways(shift)}" }
+  match fit {
+    :within if shift == 0 => ", so the track stays where it is."
+    :within => "{in_words}."
+    :short => "{in_words}, which is short of the limit."
+    :over => "{in_words}, which is over the limit."
   }
 }
