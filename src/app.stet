@@ -1,7 +1,7 @@
 // The trainee's session, and what she can do in it. This module knows nothing about keys or the
 // screen.
 import ./change { Change, effect }
-import ./closing { Progress }
+import ./closing { Progress, Search }
 import ./design { Design }
 import ./marks { Mark, Marks, Refusal }
 import ./plan { OutOfRange, Plan }
@@ -18,7 +18,7 @@ pub type Mode =
   | carrying(from: Size)  // The millimeter stays in the plan until it's put down.
   | typing(typed: Text)   // a versine for the selected station
   | designing
-  | searching(Progress)
+  | searching(Search)
   | suggesting(goal: Plan)
   | walking(Stage)
   | reading_help
@@ -45,7 +45,7 @@ pub type App {
   claim if @last_move is some(change) { change is :move(_, _) and change.fits(@plan) }
   claim match @mode {
     :carrying(from) => from < @plan.size()
-    :searching(progress) => progress.best.stations == @plan.stations
+    :searching(search) => search.best.stations == @plan.stations
     :suggesting(goal) => goal.stations == @plan.stations and goal.is_accepted()
     else => true
   }
@@ -246,7 +246,7 @@ pub fn App.suggest(edit self) {
   claim never panics
   claim terminates
 
-  @mode = :searching(Progress.begin(@plan) else panic("a survey with no plan doesn't open"))
+  @show_progress(closing.begin(@plan) else panic("a survey with no plan doesn't open"))
   @keep_searching()
 }
 
@@ -260,14 +260,18 @@ pub fn App.keep_searching(edit self) {
     @is_guided() or (@mode is :searching(now) and now.work_left() < before.work_left())
   }
 
-  :searching(before) = @mode else return
-  var progress = before
-  progress.take_turn()
-  if progress.is_finished() {
-    @mode = :suggesting(progress.best)
-    @show_suggestion()
-  } else {
-    @mode = :searching(progress)
+  if @mode is :searching(search) { @show_progress(search.take_turn()) }
+}
+
+fn App.show_progress(edit self, take progress: Progress) {
+  proved require progress.has_a_plan_for(@plan)
+
+  match take progress {
+    :searching(search) => @mode = :searching(search)
+    :found(goal) => {
+      @mode = :suggesting(goal)
+      @show_suggestion()
+    }
   }
 }
 

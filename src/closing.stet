@@ -24,7 +24,7 @@ const second_reach = 32
 const first_span = 2 * first_reach + 1
 const state_count = (2 * second_reach + 1) * first_span * nudges.size
 
-type Stride = Int where 0 <= it <= max_versine
+type Stride = Int where 1 <= it <= max_versine
 
 // What a round's nudges do to one station's row of the worksheet, in strides.
 data State { nudge: Int = 0, first_sum: Int = 0, second_sum: Int = 0 }
@@ -94,7 +94,9 @@ fn Cost.plus(self, gap: Gap, stray: Stray, step: Gap) -> Cost {
   Cost { departure: @departure + versine_weight * (gap * gap) + stray, steps: @steps + step * step }
 }
 
-data Search {
+// What a search aims for, which is fixed when it begins: her versines and shifts, and how far a
+// plan may go from them.
+data Target {
   wanted: List<Versine>,
   // Versines stay between the lowest and the highest that were measured or proposed, so that the
   // search doesn't close a curve by bending its ends the wrong way. A range may need more, so the
@@ -108,9 +110,9 @@ data Search {
   forced_outward: Stray,
 }
 
-fn Search.new(proposal: Plan, first: Plan) -> Search {
+fn Target.new(proposal: Plan, first: Plan) -> Target {
   proved require first.stations == proposal.stations
-  claim result.suits(first)
+  claim result.suits(first) and result.suits(proposal)
   claim never panics
 
   wanted_shifts = proposal.rows().map(row => Shift(row.shift))
@@ -122,7 +124,7 @@ fn Search.new(proposal: Plan, first: Plan) -> Search {
   }
 
   versines = (proposal.measured() + proposal.proposed + first.proposed).sorted()
-  Search {
+  Target {
     wanted: proposal.proposed,
     lowest: versines[0],
     highest: versines[versines.size - 1],
@@ -132,67 +134,65 @@ fn Search.new(proposal: Plan, first: Plan) -> Search {
   }
 }
 
-fn Search.stray(self, at: Size, shift: Shift) -> Stray {
+fn Target.stray(self, at: Size, shift: Shift) -> Stray {
   proved require at < @wanted_shifts.size
 
   inward = shift - @wanted_shifts[at]
   Stray(max(max(inward - @forced_inward, -inward - @forced_outward), 0))
 }
 
-// How far a search has got. A long one is done a turn at a time, so that keys are read in between.
-pub type Progress { search: Search, pub readonly best: Plan, stride: Stride }
-  claim @best.is_accepted() and @search.suits(@best)
+// A long search is done a turn at a time, so that keys are read in between.
+pub type Progress = found(Plan) | searching(Search)
+
+// A search that has more to try. `best` is the closest plan so far.
+pub type Search { target: Target, pub readonly best: Plan, stride: Stride }
+  claim @best.is_accepted() and @target.suits(@best)
 
 // A turn's rounds cover about this many stations in all, which takes a few tenths of a second.
 const stations_per_turn = 1000
 
-pub fn Progress.begin(proposal: Plan) -> Progress? {
+// Returns none if no plan for this survey would be accepted.
+pub fn begin(proposal: Plan) -> Progress? {
   claim (result is none) == proposal.has_impossible_limits()
-  claim if result is some(progress) { progress.best.stations == proposal.stations }
-  claim if proposal.is_accepted() {
-    result is some(progress) and progress.is_finished() and progress.best == proposal
-  }
-
+  claim if result is some(progress) { progress.has_a_plan_for(proposal) }
+  claim if proposal.is_accepted() { result is some(:found(plan)) and plan == proposal }
   claim every change: Change, after: Plan {
     if change.mends(proposal, after) and not proposal.is_accepted() {
-      result is some(progress)
-        and progress.is_finished()
-        and distance(proposal.proposed, progress.best.proposed) == 1
+      result is some(:found(plan)) and distance(proposal.proposed, plan.proposed) == 1
     }
   }
 
   claim never panics
 
-  if proposal.is_accepted() { return Progress.finished(proposal, proposal) }
-  if repair.find(proposal) is some(repaired) { return Progress.finished(proposal, repaired) }
+  if proposal.is_accepted() { return :found(proposal) }
+  if repair.find(proposal) is some(repaired) { return :found(repaired) }
 
   best = try starting_plan.find(proposal)
-  search = Search(proposal, best)
-  Progress { search, best, stride: Stride((search.highest - search.lowest).ceil_div(2)) }
+  target = Target(proposal, best)
+
+  // One plan is accepted and the other isn't, so their versines differ, and there's a stride to
+  // take.
+  prove best.proposed != proposal.proposed
+  :searching(Search { target, best, stride: Stride((target.highest - target.lowest).ceil_div(2)) })
 }
 
-fn Progress.finished(proposal: Plan, take best: Plan) -> Progress {
-  proved require best.is_accepted() and best.stations == proposal.stations
-
-  Progress { search: Search(proposal, best), best, stride: 0 }
+// Whether what's been found so far is an accepted plan for the same survey.
+pub spec fn Progress.has_a_plan_for(self, proposal: Plan) -> Bool {
+  match self {
+    :found(plan) => plan.stations == proposal.stations and plan.is_accepted()
+    :searching(search) => search.best.stations == proposal.stations
+  }
 }
-
-pub fn Progress.is_finished(self) -> Bool { @stride == 0 }
 
 // No part of this is ever negative, so it can't go down for ever.
-pub spec fn Progress.work_left(self) -> (Int, Int, Int) {
-  cost = @search.cost(@best)
+pub spec fn Search.work_left(self) -> (Int, Int, Int) {
+  cost = @target.cost(@best)
   (@stride, max(cost.departure, 0), max(cost.steps, 0))
 }
 
-pub fn Progress.take_turn(edit self) {
-  claim @best.stations == (old @best).stations
-  claim if (old self).is_finished() {
-    @is_finished()
-  } else {
-    @work_left() < (old self).work_left()
-  }
-
+pub fn Search.take_turn(take self) -> Progress {
+  claim result.has_a_plan_for((old self).best)
+  claim if result is :searching(later) { later.work_left() < (old self).work_left() }
   claim never panics
   claim terminates
 
@@ -201,16 +201,21 @@ pub fn Progress.take_turn(edit self) {
     invariant if done == 0 {
       identical(self, old self)
     } else {
-      not (old self).is_finished() and @work_left() < (old self).work_left()
+      @work_left() < (old self).work_left()
     }
 
-    if @is_finished() { return }
-    nudged = @search.round(@best, @stride)
-    if @search.cost(nudged) < @search.cost(@best) { @best = nudged } else { @stride /= 2 }
+    nudged = @target.round(@best, @stride)
+    if @target.cost(nudged) < @target.cost(@best) {
+      @best = nudged
+    } else {
+      @stride = Stride.of(@stride / 2) else return :found(@best)
+    }
   }
+
+  :searching(self)
 }
 
-fn Search.cost(self, plan: Plan) -> Cost {
+fn Target.cost(self, plan: Plan) -> Cost {
   proved require @suits(plan)
   claim never panics
   claim result.is_for(plan.size())
@@ -226,7 +231,7 @@ fn Search.cost(self, plan: Plan) -> Cost {
 }
 
 // Returns the cheapest accepted plan that one round can reach from an accepted plan.
-fn Search.round(self, plan: Plan, stride: Stride) -> Plan {
+fn Target.round(self, plan: Plan, stride: Stride) -> Plan {
   proved require plan.is_accepted() and @suits(plan)
   claim result.is_accepted() and result.stations == plan.stations and @suits(result)
   claim never panics
@@ -267,7 +272,7 @@ fn Search.round(self, plan: Plan, stride: Stride) -> Plan {
 
 // Takes the cheapest way to each state one station farther. Returns each state's cost there, and
 // the state that it came from.
-fn Search.advance(
+fn Target.advance(
   self,
   plan: Plan,
   stride: Stride,

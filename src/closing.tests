@@ -3,9 +3,13 @@ import ./limit { Side, unlimited }
 import ./samples { RealSize, Samples, crept_curve, plan_from, plan_of, range, real_curve }
 
 fn accepted_plan_near(proposal: Plan) -> Plan {
-  var progress = Progress.begin(proposal) else panic("the survey has no plan")
-  while not progress.is_finished() { progress.take_turn() }
-  progress.best
+  var progress = begin(proposal) else panic("the survey has no plan")
+  loop {
+    match progress {
+      :found(plan) => return plan
+      :searching(search) => progress = search.take_turn()
+    }
+  }
 }
 
 test "an accepted plan is left as it is" {
@@ -59,7 +63,7 @@ test "any proposal can be closed, with no new extreme unless a range forces a sh
 ) {
   plan = plan_from(samples)
   if not by_hand.has_a_plan(plan.stations) {
-    expect Progress.begin(plan) is none
+    expect begin(plan) is none
     return
   }
 

@@ -20,14 +20,14 @@ spec fn are_costs_for(costs: [Cost?], station_count: Int) -> Bool {
   }
 }
 
-spec fn Search.suits(self, plan: Plan) -> Bool {
+spec fn Target.suits(self, plan: Plan) -> Bool {
   @wanted.size == plan.size()
     and @wanted_shifts.size == plan.size()
     and every versine in plan.proposed { @lowest <= versine <= @highest }
 }
 
 // Whether a way may go from one state to another at a station.
-spec fn Search.may_step(self, plan: Plan, stride: Int, at: Int, from: Int, to: Int) -> Bool {
+spec fn Target.may_step(self, plan: Plan, stride: Int, at: Int, from: Int, to: Int) -> Bool {
   opaque
   if not (0 <= at < plan.size() and 0 <= from < state_count and 0 <= to < state_count) {
     return false
@@ -42,7 +42,7 @@ spec fn Search.may_step(self, plan: Plan, stride: Int, at: Int, from: Int, to: I
 
 // Whether each state that has a cost at a station is one step from its origin, which had a cost
 // too.
-spec fn Search.are_steps(
+spec fn Target.are_steps(
   self,
   plan: Plan,
   stride: Int,
@@ -62,7 +62,7 @@ spec fn Search.are_steps(
 }
 
 // Whether following the origins back from a state takes only such steps, and ends at the start.
-spec fn Search.leads_back(self, plan: Plan, stride: Int, origins: [List<u16>], index: Int) -> Bool {
+spec fn Target.leads_back(self, plan: Plan, stride: Int, origins: [List<u16>], index: Int) -> Bool {
   origin = origins.last() else return index == start
   at = origins.size - 1
   origin.get(index) is some(from)
@@ -79,29 +79,29 @@ spec fn way_to(origins: [List<u16>], index: Int) -> [Int] {
 
 spec fn before(way: [Int], at: Int) -> Int { way.get(at - 1) else start }
 
-spec fn Search.is_way(self, plan: Plan, stride: Int, way: [Int]) -> Bool {
+spec fn Target.is_way(self, plan: Plan, stride: Int, way: [Int]) -> Bool {
   every at, index in way {
     0 <= index < state_count and @may_step(plan, stride, at, before(way, at), index)
   }
 }
 
 proof fn the_way_back_is_sound(
-  search: Search,
+  target: Target,
   plan: Plan,
   stride: Int,
   origins: [List<u16>],
   index: Int,
 ) {
-  require search.leads_back(plan, stride, origins, index)
+  require target.leads_back(plan, stride, origins, index)
 
   spec way = way_to(origins, index)
-  claim search.is_way(plan, stride, way)
+  claim target.is_way(plan, stride, way)
   claim every at, origin in origins {
     origin.get(way[at]) is some(from) and from == before(way, at)
   }
 
   if origins.last() is some(origin) {
-    the_way_back_is_sound(search, plan, stride, origins[..origins.size - 1], origin[index])
+    the_way_back_is_sound(target, plan, stride, origins[..origins.size - 1], origin[index])
   }
 }
 
@@ -113,14 +113,14 @@ spec fn is_nudged(plan: Plan, stride: Int, way: [Int], nudged: Plan) -> Bool {
 }
 
 proof fn states_track_the_sums(
-  search: Search,
+  target: Target,
   plan: Plan,
   stride: Int,
   way: [Int],
   nudged: Plan,
   at: Size,
 ) {
-  require search.is_way(plan, stride, way)
+  require target.is_way(plan, stride, way)
     and is_nudged(plan, stride, way, nudged)
     and at < plan.size()
 
@@ -130,20 +130,20 @@ proof fn states_track_the_sums(
   claim second_sum_at(nudged.differences(), at)
     == second_sum_at(plan.differences(), at) + stride * state.second_sum
 
-  prove search.may_step(plan, stride, at, before(way, at), way[at])
+  prove target.may_step(plan, stride, at, before(way, at), way[at])
   if at > 0 {
-    states_track_the_sums(search, plan, stride, way, nudged, at - 1)
+    states_track_the_sums(target, plan, stride, way, nudged, at - 1)
   }
 }
 
 proof fn a_closed_way_is_accepted(
-  search: Search,
+  target: Target,
   plan: Plan,
   stride: Int,
   way: [Int],
   nudged: Plan,
 ) {
-  require search.is_way(plan, stride, way)
+  require target.is_way(plan, stride, way)
     and is_nudged(plan, stride, way, nudged)
     and plan.is_accepted()
 
@@ -153,8 +153,8 @@ proof fn a_closed_way_is_accepted(
 
   claim nudged.is_accepted()
 
-  states_track_the_sums(search, plan, stride, way, nudged, way.size - 1)
+  states_track_the_sums(target, plan, stride, way, nudged, way.size - 1)
   prove every at, station in nudged.stations { station.limit.covers(nudged.shift_by_hand(at)) } by {
-    states_track_the_sums(search, plan, stride, way, nudged, at)
+    states_track_the_sums(target, plan, stride, way, nudged, at)
   }
 }
