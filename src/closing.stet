@@ -8,6 +8,7 @@
 import ./change { Change }
 import ./plan { Plan }
 import ./repair
+import ./span { Span }
 import ./starting_plan
 import ./suggestion { distance }
 import ./survey { Versine, max_stations, max_versine }
@@ -98,11 +99,9 @@ fn Cost.plus(self, gap: Gap, stray: Stray, step: Gap) -> Cost {
 // plan may go from them.
 data Target {
   wanted: List<Versine>,
-  // Versines stay between the lowest and the highest that were measured or proposed, so that the
-  // search doesn't close a curve by bending its ends the wrong way. A range may need more, so the
-  // starting plan's versines count too.
-  lowest: Versine,
-  highest: Versine,
+  // A range may need versines beyond any that were measured or proposed, so this takes in the
+  // starting plan's too.
+  span: Span,
   wanted_shifts: List<Shift>,
   // The farthest that a limit or an end forces any of her shifts to go, toward each side. Since a
   // correction carries the track beyond it, a shift only strays once it has gone farther than that.
@@ -118,20 +117,13 @@ fn Target.new(proposal: Plan, first: Plan) -> Target {
   wanted_shifts = proposal.rows().map(row => Shift(row.shift))
   var forced_inward: Stray = 0, forced_outward: Stray = 0
   for at, shift in wanted_shifts {
-    gate = starting_plan.gate_for(proposal, at)
-    forced_inward = Stray(max(forced_inward, 2 * gate.low - shift))
-    forced_outward = Stray(max(forced_outward, shift - 2 * gate.high))
+    allowed = proposal.shift_bounds(at)
+    forced_inward = Stray(max(forced_inward, allowed.lowest - shift))
+    forced_outward = Stray(max(forced_outward, shift - allowed.highest))
   }
 
-  versines = (proposal.measured() + proposal.proposed + first.proposed).sorted()
-  Target {
-    wanted: proposal.proposed,
-    lowest: versines[0],
-    highest: versines[versines.size - 1],
-    wanted_shifts,
-    forced_inward,
-    forced_outward,
-  }
+  span = Span(proposal.measured() + proposal.proposed + first.proposed)
+  Target { wanted: proposal.proposed, span, wanted_shifts, forced_inward, forced_outward }
 }
 
 fn Target.stray(self, at: Size, shift: Shift) -> Stray {
@@ -173,7 +165,8 @@ pub fn begin(proposal: Plan) -> Progress? {
   // One plan is accepted and the other isn't, so their versines differ, and there's a stride to
   // take.
   prove best.proposed != proposal.proposed
-  :searching(Search { target, best, stride: Stride((target.highest - target.lowest).ceil_div(2)) })
+  stride = Stride((target.span.highest - target.span.lowest).ceil_div(2))
+  :searching(Search { target, best, stride })
 }
 
 // Whether what's been found so far is an accepted plan for the same survey.
@@ -308,7 +301,7 @@ fn Target.advance(
 
       next = state.next(nudge) else continue
       versine = plan.proposed[at] + stride * nudge
-      if not (@lowest <= versine <= @highest) { continue }
+      if not @span.has(versine) { continue }
 
       previous = if at == 0 { versine } else { plan.proposed[at - 1] + stride * state.nudge }
       next_cost = cost.plus(versine - @wanted[at], stray, versine - previous)

@@ -23,7 +23,7 @@ spec fn are_costs_for(costs: [Cost?], station_count: Int) -> Bool {
 spec fn Target.suits(self, plan: Plan) -> Bool {
   @wanted.size == plan.size()
     and @wanted_shifts.size == plan.size()
-    and every versine in plan.proposed { @lowest <= versine <= @highest }
+    and every versine in plan.proposed { @span.lowest <= versine <= @span.highest }
 }
 
 // Whether a way may go from one state to another at a station.
@@ -36,7 +36,7 @@ spec fn Target.may_step(self, plan: Plan, stride: Int, at: Int, from: Int, to: I
   (was, now) = (State.from_index(from), State.from_index(to))
   now.first_sum == was.first_sum + now.nudge
     and now.second_sum == was.second_sum + was.first_sum
-    and @lowest <= plan.proposed[at] + stride * now.nudge <= @highest
+    and @span.lowest <= plan.proposed[at] + stride * now.nudge <= @span.highest
     and plan.stations[at].limit.covers(plan.shift_by_hand(at) + 2 * stride * now.second_sum)
 }
 

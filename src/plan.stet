@@ -1,4 +1,5 @@
 // A surveyed curve with the versines that are proposed for it, and the rule for accepting them.
+import ./limit { Bounds }
 import ./survey { Station, Versine, max_stations, max_versine }
 import ./worksheet { Difference, Row, first_sum_at, max_shift, second_sum_at }
 
@@ -111,6 +112,20 @@ pub fn Plan.is_accepted(self) -> Bool {
       and every at, station in @stations { station.limit.covers(@shift_by_hand(at)) })
 
   @verdict() == Verdict { first_sum: 0, second_sum: 0, over_limit: 0 }
+}
+
+// An accepted plan's shift at a station is within these. They're its limit's bounds, drawn in to
+// even numbers since a shift is twice a sum, and to 0 at an end since a plan that closes moves
+// neither.
+pub fn Plan.shift_bounds(self, at: Size) -> Bounds {
+  proved require at < @size()
+
+  bounds = @stations[at].limit.bounds()
+  reach = if at == 0 or at == @size() - 1 { 0 } else { max_shift }
+  Bounds {
+    lowest: 2 * max(bounds.lowest, -reach).ceil_div(2),
+    highest: 2 * min(bounds.highest, reach).floor_div(2),
+  }
 }
 
 pub spec fn Plan.has_a_range(self) -> Bool {

@@ -6,11 +6,18 @@ import ./change { Change }
 import ./geometry
 import ./plan { OutOfRange, Plan, Verdict }
 import ./smoothing { roughness }
+import ./span { Span }
 import ./suggestion { distance }
 import ./survey { Versine }
 
-// Of several such plans, this picks the smoothest. It only takes a versine beyond all those that
-// are measured or proposed if there's no other way.
+// A lower rank is better. So the smoothest repair is picked, but it only takes a versine beyond all
+// those that are measured or proposed if there's no other way.
+data Rank { has_new_extreme: Bool, roughness: Int }
+
+Rank is Ordered
+
+data Candidate { plan: Plan, rank: Rank }
+
 pub fn find(plan: Plan) -> Plan? {
   claim if result is some(found) { is_repair(plan, found) }
   claim every change: Change, after: Plan {
@@ -20,23 +27,25 @@ pub fn find(plan: Plan) -> Plan? {
   claim never panics
 
   (verdict, measured) = (plan.verdict(), plan.measured())
-  known = (measured + plan.proposed).sorted()
-  var best: ((Bool, Int), Plan)? = none
+  known = Span(measured + plan.proposed)
+  var best: Candidate? = none
   for at in 0..plan.size() {
     invariant every change: Change, after: Plan {
       if change.mends(plan, after) and own_station(change) < at { best is not none }
     }
 
     found = repaired_at(plan, verdict, at) else continue
-    has_new_extreme = found.proposed.any(new => new < known[0] or new > known[known.size - 1])
-    rank = (has_new_extreme, roughness(found.proposed, measured))
+    rank = Rank {
+      has_new_extreme: found.proposed.any(versine => not known.has(versine)),
+      roughness: roughness(found.proposed, measured),
+    }
 
     // A tie goes to the later station, which leaves more of her shifts alone.
-    if best is some((best_rank, _)) and best_rank < rank { continue }
-    best = (rank, found)
+    if best is some(earlier) and earlier.rank < rank { continue }
+    best = Candidate { plan: found, rank }
   }
 
-  (try best).1
+  (try best).plan
 }
 
 spec fn is_repair(plan: Plan, found: Plan) -> Bool {

@@ -41,18 +41,15 @@ fn gates_for(plan: Plan) -> List<Gate> {
   [old_track] + List.filled_by(plan.size(), at => gate_for(plan, at)) + [old_track]
 }
 
-pub fn gate_for(plan: Plan, at: Size) -> Gate {
+// A gate's offsets are half the shifts.
+fn gate_for(plan: Plan, at: Size) -> Gate {
   proved require at < plan.size()
   claim is_gate_for(result, plan, at)
 
-  station = plan.stations[at]
-  bounds = station.limit.bounds()
-
-  // A plan that closes moves neither end.
-  reach = if at == 0 or at == plan.size() - 1 { 0 } else { max_shift }
+  shifts = plan.shift_bounds(at)
   Gate {
-    measured: station.measured,
-    low: Offset(max(bounds.lowest, -reach).ceil_div(2)),
-    high: Offset(min(bounds.highest, reach).floor_div(2)),
+    measured: plan.stations[at].measured,
+    low: Offset(shifts.lowest / 2),
+    high: Offset(shifts.highest / 2),
   }
 }
