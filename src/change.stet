@@ -1,6 +1,7 @@
 // One small correction to a plan, and what it does to the track.
 import ./plan { Plan }
 import ./survey { Versine, max_versine }
+import ./worksheet { first_sum_at }
 
 pub type Change =
   | move(from: Size, to: Size)  // one millimeter
@@ -10,6 +11,13 @@ pub spec fn Change.fits(self, plan: Plan) -> Bool {
   match self {
     :move(from, to) => from < plan.size() and to < plan.size() and from != to
     :propose(at, _) => at < plan.size()
+  }
+}
+
+pub spec fn Change.stations(self) -> [Int] {
+  match self {
+    :move(from, to) => [from, to]
+    :propose(at, _) => [at]
   }
 }
 
@@ -43,6 +51,18 @@ pub spec fn Change.shift_at(self, plan: Plan, at: Int) -> Int {
     :move(from, to) => 2 * max(at - to, 0) - 2 * max(at - from, 0)
     :propose(station, _) => 2 * @added_at(plan, station) * max(at - station, 0)
   }
+}
+
+// What a change does to the first sum at a station.
+pub proof fn first_sum_after(change: Change, plan: Plan, after: Plan, at: Size) {
+  require change.fits(plan) and change.leads(plan, after) and at < plan.size()
+  claim first_sum_at(after.differences(), at) - first_sum_at(plan.differences(), at)
+    == match change {
+      :move(from, to) => if from <= at < to { -1 } else if to <= at < from { 1 } else { 0 }
+      :propose(station, _) => if station <= at { change.added_at(plan, station) } else { 0 }
+    }
+
+  if at > 0 { first_sum_after(change, plan, after, at - 1) }
 }
 
 pub fn Change.applied_to(self, take plan: Plan) -> Plan {

@@ -297,7 +297,10 @@ fn Target.advance(
         if known is some(c) { c.is_for(at + 1) }
       }
 
-      invariant if index > start or (index == start and tried > 2) { next_costs[start] is not none }
+      // Once a nudge of 0 has been tried from the start, the start has a cost here too.
+      invariant if index > start or (index == start and nudges[..tried].has(0)) {
+        next_costs[start] is not none
+      }
 
       next = state.next(nudge) else continue
       versine = plan.proposed[at] + stride * nudge

@@ -1,10 +1,10 @@
 // What the worksheet's numbers mean on the ground. These claims speak of the string and the rail,
 // and not of running sums, so a slip in the method can't hide behind the same slip in its own
 // claims.
-import ./change { Change, effect, sideways }
+import ./change { Change, effect, first_sum_after, sideways }
 import ./plan { Plan }
 import ./survey { Versine }
-import ./worksheet { Row, first_sum_at, second_sum_at }
+import ./worksheet { Row }
 
 // The track before and after the survey stays where it is.
 spec fn shift_at(rows: [Row], at: Int) -> Int {
@@ -37,17 +37,6 @@ pub proof fn remeasuring_gives_the_proposal(plan: Plan, at: Size) {
     == 2 * (plan.stations[at].measured - shift_at(plan.rows(), at))
       + shift_at(plan.rows(), at - 1)
       + shift_at(plan.rows(), at + 1)
-}
-
-pub proof fn first_sum_after(change: Change, plan: Plan, after: Plan, at: Size) {
-  require change.fits(plan) and change.leads(plan, after) and at < plan.size()
-  claim first_sum_at(after.differences(), at) - first_sum_at(plan.differences(), at)
-    == match change {
-      :move(from, to) => if from <= at < to { -1 } else if to <= at < from { 1 } else { 0 }
-      :propose(station, _) => if station <= at { change.added_at(plan, station) } else { 0 }
-    }
-
-  if at > 0 { first_sum_after(change, plan, after, at - 1) }
 }
 
 pub proof fn a_change_carries_the_track_beyond(change: Change, plan: Plan, after: Plan, at: Size) {

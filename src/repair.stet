@@ -2,7 +2,7 @@
 //
 // Where the two sums end says how far apart a move's stations must be, or else which station must
 // gain or lose a millimeter. So there's at most one change to try for each station.
-import ./change { Change }
+import ./change { Change, first_sum_after }
 import ./geometry
 import ./plan { OutOfRange, Plan, Verdict }
 import ./smoothing { roughness }
@@ -96,6 +96,6 @@ proof fn only_one_change_closes(plan: Plan, change: Change, after: Plan) {
   require change.mends(plan, after)
   claim closing_change(plan, plan.verdict(), own_station(change)) == change
 
-  geometry.first_sum_after(change, plan, after, plan.size() - 1)
+  first_sum_after(change, plan, after, plan.size() - 1)
   geometry.a_change_carries_the_track_beyond(change, plan, after, plan.size() - 1)
 }

@@ -65,36 +65,41 @@ proof fn surplus_after(before: [Versine], goal: [Versine], at: Size, versine: Ve
   sum_differs_at(stations, at, i => max(after[i] - goal[i], 0), i => max(before[i] - goal[i], 0))
 }
 
+// A change only alters the surplus at its own stations.
+proof fn surplus_after_change(plan: Plan, goal: [Versine], change: Change, after: Plan) {
+  require goal.size == plan.size() and change.fits(plan) and change.leads(plan, after)
+
+  spec (was, now) = (plan.proposed, after.proposed)
+  claim surplus(now, goal) - surplus(was, goal)
+    == change.stations().sum(at => max(now[at] - goal[at], 0) - max(was[at] - goal[at], 0))
+  claim surplus(goal, now) - surplus(goal, was)
+    == change.stations().sum(at => max(goal[at] - now[at], 0) - max(goal[at] - was[at], 0))
+
+  match change {
+    :move(from, to) => {
+      taken = was.with_item_at(from, now[from])
+      prove now == taken.with_item_at(to, now[to])
+      surplus_after(was, goal, from, now[from])
+      surplus_after(taken, goal, to, now[to])
+    }
+    :propose(at, versine) => surplus_after(was, goal, at, versine)
+  }
+}
+
 pub proof fn a_suggestion_is_one_closer(plan: Plan, goal: [Versine], change: Change, after: Plan) {
   require goal.size == plan.size() and next_change(plan.proposed, goal) == change
   require change.leads(plan, after)
   claim distance(after.proposed, goal) == distance(plan.proposed, goal) - 1
 
   surplus_less_shortfall(plan.proposed, goal)
-  match change {
-    :move(from, to) => {
-      taken = plan.proposed.with_item_at(from, after.proposed[from])
-      prove after.proposed == taken.with_item_at(to, after.proposed[to])
-      surplus_after(plan.proposed, goal, from, after.proposed[from])
-      surplus_after(taken, goal, to, after.proposed[to])
-    }
-    :propose(at, versine) => surplus_after(plan.proposed, goal, at, versine)
-  }
+  surplus_after_change(plan, goal, change, after)
 }
 
 pub proof fn one_millimeter_is_one_suggestion(plan: Plan, change: Change, after: Plan) {
   require change.mends(plan, after)
   claim distance(plan.proposed, after.proposed) == 1
 
-  match change {
-    :move(from, to) => {
-      taken = plan.proposed.with_item_at(from, after.proposed[from])
-      prove after.proposed == taken.with_item_at(to, after.proposed[to])
-      surplus_after(plan.proposed, after.proposed, from, after.proposed[from])
-      surplus_after(taken, after.proposed, to, after.proposed[to])
-    }
-    :propose(at, versine) => surplus_after(plan.proposed, after.proposed, at, versine)
-  }
+  surplus_after_change(plan, after.proposed, change, after)
 }
 
 pub fn changes_left(proposed: [Versine], goal: [Versine]) -> Int {
