@@ -24,7 +24,7 @@ pub fn show(edit app: App) {
   title_line(app.plan)
   ui.with_size((columns, rows) => {
     if rows >= min_rows_for_diagrams { charts.versine_diagrams(app.plan, app.selected, rows / 4) }
-    highlighted = sheet_view.show(app, Sheet(app.plan), columns)
+    highlighted = sheet_view.show(app, columns)
   })
 
   check_line(app.plan)
