@@ -103,6 +103,7 @@ fn Target.advance(
   claim @are_steps(plan, stride, at, costs, result.0, result.1) and are_costs_for(result.0, at + 1)
   claim never panics
 
+  bounds = plan.stations[at].limit.bounds()
   var next_costs = List<Cost?>.filled(state_count, none)
   var origin = List.filled(state_count, u16(0))
   for index, reached in costs {
@@ -114,7 +115,7 @@ fn Target.advance(
 
     // A station's own nudge only shifts the track beyond it.
     next_shift = shift + 2 * stride * (state.second_sum + state.first_sum)
-    if not plan.stations[at].limit.allows(next_shift) { continue }
+    if not bounds.has(next_shift) { continue }
     stray = @stray(at, next_shift)
     for tried, nudge in nudges {
       invariant every known in next_costs {

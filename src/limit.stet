@@ -39,6 +39,8 @@ pub spec fn Limit.covers(self, shift: Int) -> Bool {
 // The shifts from `lowest` to `highest`, including both.
 pub data Bounds { lowest: Int, highest: Int }
 
+pub fn Bounds.has(self, shift: Int) -> Bool { @lowest <= shift <= @highest }
+
 // A side that's unlimited is bounded only by the size of an Int.
 pub fn Limit.bounds(self) -> Bounds {
   match self {
@@ -58,8 +60,7 @@ pub fn Limit.allows(self, shift: Int) -> Bool {
   claim if self is :bridge { result == (shift == 0) }
   claim result == @covers(shift)
 
-  bounds = @bounds()
-  bounds.lowest <= shift <= bounds.highest
+  @bounds().has(shift)
 }
 
 // How a shift stands to its limit. It's short if it doesn't reach its range, or is to the wrong
