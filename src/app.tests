@@ -38,8 +38,7 @@ fn follow_to_the_end(start: Plan) {
     followed += 1
   }
 
-  proposed = app.plan.proposed.map(versine => Int(versine))
-  expect by_hand.work(start.stations, proposed).is_accepted()
+  expect by_hand.work_on(app.plan).is_accepted()
 
   // Going back to the survey would be accepted too, but would throw her work away.
   measured = start.measured()
@@ -81,10 +80,6 @@ fn suggested(start: Plan) -> (Int, Plan) {
   (followed, app.plan)
 }
 
-fn working(plan: Plan) -> by_hand.Working {
-  by_hand.work(plan.stations, plan.proposed.map(versine => Int(versine)))
-}
-
 // The accepted design for a curve of 201 stations, on which every fourth lies 10 mm out of line.
 fn long_design(limit_at_60: Limit) -> Plan {
   designed = List.filled_by(201, at => survey.Versine((5 * (min(at, 200 - at) - 2)).clamp(0, 60)))
@@ -101,7 +96,7 @@ test "a stray move on a long curve takes one suggestion" {
   plan.move_millimeter(100, 101)
   (count, end) = suggested(plan)
   expect count == 1 and sheet.outcome(end) == "ACCEPTED"
-  expect working(end).shifts.all(shift => shift.abs() <= 12)
+  expect by_hand.work_on(end).shifts.all(shift => shift.abs() <= 12)
 }
 
 test "a stray millimeter on a long curve is taken off again" {
@@ -116,7 +111,7 @@ test "three stray moves on a long curve leave the track near its design" {
   for from in [50, 100, 150] { plan.move_millimeter(from, from + 1) }
   (count, end) = suggested(plan)
   expect count <= 3 and sheet.outcome(end) == "ACCEPTED"
-  expect working(end).shifts.all(shift => shift.abs() <= 20)
+  expect by_hand.work_on(end).shifts.all(shift => shift.abs() <= 20)
 }
 
 test "any slip of one millimeter takes one suggestion" (
@@ -133,12 +128,12 @@ test "any slip of one millimeter takes one suggestion" (
   }
 
   (count, end) = suggested(plan)
-  expect count == 1 and working(end).is_accepted()
+  expect count == 1 and by_hand.work_on(end).is_accepted()
 }
 
 // The most that any station's shift differs between two plans.
 fn widest_gap(plan: Plan, other: Plan) -> Int {
-  (shifts, others) = (working(plan).shifts, working(other).shifts)
+  (shifts, others) = (by_hand.work_on(plan).shifts, by_hand.work_on(other).shifts)
   List.filled_by(shifts.size, at => (shifts[at] - others[at]).abs()).max() else 0
 }
 
@@ -159,6 +154,6 @@ test "after a few slips, the suggestions end as near her shifts as taking them b
   }
 
   (count, end) = suggested(plan)
-  expect working(end).is_accepted()
+  expect by_hand.work_on(end).is_accepted()
   expect widest_gap(plan, end) <= widest_gap(plan, settled) and count <= slips
 }

@@ -1,7 +1,15 @@
 // The hand method as SPEC.md gives it, for other tests to compare with. It calls none of the
 // program's code, so that one slip can't change both.
 import ./limit { Limit }
-import ./survey { Station }
+import ./plan { Plan }
+import ./survey { Station, Versine }
+
+// By hand, a versine is a plain number of any size.
+pub fn numbers(versines: [Versine]) -> List<Int> { versines.map(versine => Int(versine)) }
+
+pub fn measured_at(stations: [Station]) -> List<Int> {
+  stations.map(station => Int(station.measured))
+}
 
 pub data Working {
   differences: List<Int>,
@@ -20,6 +28,8 @@ pub fn work(stations: [Station], proposed: [Int]) -> Working {
   is_over = List.filled_by(size, at => breaks(stations[at].limit, shifts[at]))
   Working { differences, first_sums, second_sums, shifts, is_over }
 }
+
+pub fn work_on(plan: Plan) -> Working { work(plan.stations, numbers(plan.proposed)) }
 
 pub fn Working.is_accepted(self) -> Bool {
   @first_sums.last() == 0 and @second_sums.last() == 0 and not @is_over.has(true)
@@ -59,7 +69,8 @@ pub fn has_a_plan(stations: [Station]) -> Bool {
 }
 
 // Tries moving, adding and removing each millimeter, and returns the proposals that are accepted.
-pub fn repairs(stations: [Station], proposed: [Int]) -> List<List<Int>> {
+pub fn repairs(plan: Plan) -> List<List<Int>> {
+  proposed = numbers(plan.proposed)
   var accepted = List<List<Int>>()
 
   // Station -1 stands for nowhere.
@@ -68,7 +79,7 @@ pub fn repairs(stations: [Station], proposed: [Int]) -> List<List<Int>> {
       var tried = copy proposed
       if from >= 0 { tried[from] -= 1 }
       if to >= 0 { tried[to] += 1 }
-      if from != to and work(stations, tried).is_accepted() { accepted.push(tried) }
+      if from != to and work(plan.stations, tried).is_accepted() { accepted.push(tried) }
     }
   }
 

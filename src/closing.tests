@@ -1,6 +1,8 @@
 import ./by_hand
 import ./limit { Side, unlimited }
-import ./samples { RealSize, Samples, crept_curve, plan_from, plan_of, range, real_curve }
+import ./samples {
+  RealSize, Samples, crept_curve, plan_from, plan_of, range, real_curve, versines_of,
+}
 
 fn accepted_plan_near(proposal: Plan) -> Plan {
   var progress = begin(proposal) else panic("the survey has no plan")
@@ -48,7 +50,7 @@ test "the shift that a range demands is spread along the curve, and leaves no ki
 // Whether one millimeter would put the plan right, but only by making a new extreme.
 fn is_repaired_past_an_extreme(plan: Plan) -> Bool {
   known = (plan.measured() + plan.proposed).sorted()
-  repairs = by_hand.repairs(plan.stations, plan.proposed.map(versine => Int(versine)))
+  repairs = by_hand.repairs(plan)
   not repairs.is_empty()
     and repairs.all(versines => versines.any(new => new < known[0] or new > known[known.size - 1]))
 }
@@ -109,7 +111,7 @@ test "on a short curve, trying every shift finds nothing closer" {
     }
   }
 
-  found = accepted_plan_near(plan).proposed.map(versine => Int(versine))
+  found = by_hand.numbers(accepted_plan_near(plan).proposed)
   expect squared_gap(found, wanted) == least
 }
 
@@ -123,7 +125,7 @@ test "no station can be shifted by 2 mm to come closer to the proposal" (
 ) {
   plan = if each(false, true) { crept_curve(size, seed) } else { real_curve(size, seed) }
   known = (plan.measured() + plan.proposed).sorted()
-  found = accepted_plan_near(plan).proposed.map(versine => Int(versine))
+  found = by_hand.numbers(accepted_plan_near(plan).proposed)
   for at in 1..size - 1 {
     for side in [-1, 1] {
       var other = copy found
@@ -131,7 +133,7 @@ test "no station can be shifted by 2 mm to come closer to the proposal" (
       other[at] -= 2 * side
       other[at + 1] += side
       if other.all(versine => known[0] <= versine <= known[known.size - 1])
-          and plan.with_proposed(other.map(versine => Versine(versine))).is_accepted() {
+          and plan.with_proposed(versines_of(other)).is_accepted() {
         expect squared_gap(other, plan.proposed) >= squared_gap(found, plan.proposed)
       }
     }

@@ -1,5 +1,5 @@
 import ./by_hand
-import ./samples { SmallVersine, marks_from, plan_of }
+import ./samples { SmallVersine, marks_from, plan_of, versines_of }
 
 // Lays out the whole of a survey that's proposed as measured.
 fn designed(measured: [Versine], corners: [Size; 4]) -> (Versine, List<Versine>) {
@@ -56,12 +56,12 @@ type Curve = List<(SmallVersine, SmallVersine)> where 3 <= it.size <= 16
 test "a design is what she'd get by hand" (curve: Curve, picks: [u8; 6], is_negated: Bool) {
   side = if is_negated { -1 } else { 1 }
   (measured, proposed) = (curve.map(pair => side * pair.0), curve.map(pair => side * pair.1))
-  plan = plan_of(measured.map(mm => Versine(mm)), proposed.map(mm => Versine(mm)))
+  plan = plan_of(versines_of(measured), versines_of(proposed))
 
   marks = marks_from(picks, curve.size)
   [start, one, two, three, four, end] = marks
   design = lay_out(plan, Layout { start, one, two, three, four, end })
 
   (circle, versines) = by_hand.design(measured, proposed, marks)
-  expect design.circle == circle and design.plan.proposed.map(mm => Int(mm)) == versines
+  expect design.circle == circle and by_hand.numbers(design.plan.proposed) == versines
 }

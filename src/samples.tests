@@ -14,6 +14,8 @@ pub fn plan_of(measured: [Versine], proposed: [Versine], limits: [(Size, Limit)]
   Plan.new(stations, copy proposed)
 }
 
+pub fn versines_of(numbers: [Int]) -> List<Versine> { numbers.map(number => Versine(number)) }
+
 // A survey with no limits, whose proposal is the measured versines.
 pub fn left_alone(measured: [Versine]) -> Plan { plan_of(measured, measured) }
 
@@ -117,7 +119,7 @@ pub fn crept_curve(size: Size, seed: u64) -> Plan {
 pub fn settled_curve(size: Size, seed: u64) -> Plan {
   var rng = random.new(seed), limits = List<(Size, Limit)>()
   designed = real_curve(size, seed).proposed
-  var measured = designed.map(versine => Int(versine))
+  var measured = by_hand.numbers(designed)
   (drift, percent_limited) = (rng.below(9) - 4, [0, 0, 3, 30][rng.below(4)])
   for at in 1..size - 1 {
     offset = drift * min(at, size - 1 - at) + rng.below(9) - 4
@@ -131,5 +133,5 @@ pub fn settled_curve(size: Size, seed: u64) -> Plan {
     limits.push((at, if offset == 0 { :bridge } else { kinds[rng.below(2)] }))
   }
 
-  plan_of(measured.map(versine => Versine(versine)), designed, limits)
+  plan_of(versines_of(measured), designed, limits)
 }

@@ -35,6 +35,6 @@ test "a range can force a shift far beyond any range" {
   measured = List.filled_by(200, at => Versine(if 2 <= at < 150 { 9999 } else { 0 }))
   plan = plan_of(measured, measured, [(1, :bridge), (2, range(:outward, 998, 999))])
   found = find(plan) else panic("there's room to come back")
-  working = by_hand.work(plan.stations, found.proposed.map(versine => Int(versine)))
+  working = by_hand.work_on(found)
   expect working.is_accepted() and working.shifts[150] == -998 * 149
 }

@@ -1,12 +1,12 @@
 // Compares the screen with what the trainee would work out on paper. Its numbers come from by_hand,
 // and never from the program's code, so that one slip can't change both.
 import ../by_hand
-import ../samples { Samples, SmallVersine, marks_from, plan_of, plan_that_opens }
+import ../samples { Samples, SmallVersine, marks_from, plan_of, plan_that_opens, versines_of }
 import ../survey
 import ./lesson { Lesson, corners, end, escape, go_to, screen_after, top_lines }
 
 fn top_lines_by_hand(stations: [survey.Station], proposed: [Int]) -> Text {
-  measured = stations.map(station => Int(station.measured))
+  measured = by_hand.measured_at(stations)
   (before, after) = (by_hand.roughness(measured, measured), by_hand.roughness(measured, proposed))
   if not by_hand.work(stations, proposed).is_accepted() {
     return top_lines("NOT ACCEPTED", before, after)
@@ -82,7 +82,7 @@ fn Paper.expect_on(self, screen: Str, next: List<Int>?, marked: [Int] = []) {
     expect row == cells.filter(cell => not cell.is_empty()).join(" ")
   }
 
-  measured = @stations.sum(station => Int(station.measured))
+  measured = by_hand.measured_at(@stations).sum()
   expect lines.has("Total {measured} {@proposed.sum()} {@proposed.sum() - measured}")
   expect lines.has(check_line_for(working))
   expect screen.starts_with(top_lines_by_hand(@stations, @proposed))
@@ -90,7 +90,7 @@ fn Paper.expect_on(self, screen: Str, next: List<Int>?, marked: [Int] = []) {
 
 // Checks the screen that previews a design, and then writes the design down, if it's in range.
 fn Paper.design(edit self, marked: [Int], screen: Str) {
-  measured = @stations.map(station => Int(station.measured))
+  measured = by_hand.measured_at(@stations)
   (circle, after) = by_hand.design(measured, @proposed, marked)
   if (after + [circle]).any(versine => versine.abs() > 9999) {
     expect screen.lines().has("With these marks, a versine would pass 9999 mm.")
@@ -187,7 +187,7 @@ type Pulls = List<(SmallVersine, HalfShift)> where 1 <= it.size <= 12
 // A generated proposal seldom closes, so this one comes from shifting the inner stations.
 test "a plan that closes is accepted however rough, and praised only if smoother" (pulls: Pulls) {
   measured = pulls.map(((versine, _)) => survey.Versine(versine))
-  var proposed = measured.map(versine => Int(versine))
+  var proposed = by_hand.numbers(measured)
   for at in 1..pulls.size - 1 {
     half_shift = pulls[at].1
     proposed[at - 1] += half_shift
@@ -195,7 +195,7 @@ test "a plan that closes is accepted however rough, and praised only if smoother
     proposed[at + 1] += half_shift
   }
 
-  plan = plan_of(measured, proposed.map(versine => survey.Versine(versine)))
+  plan = plan_of(measured, versines_of(proposed))
   expect plan.is_accepted()
   expect screen_after("", plan).starts_with(top_lines_by_hand(plan.stations, proposed))
 }
