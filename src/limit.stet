@@ -60,7 +60,8 @@ pub fn Limit.allows(self, shift: Int) -> Bool {
   claim if self is :bridge { result == (shift == 0) }
   claim result == @covers(shift)
 
-  @bounds().has(shift)
+  // The first test is only for speed, since a repair asks this of every station many times over.
+  self is :room(none, none) or @bounds().has(shift)
 }
 
 // How a shift stands to its limit. It's short if it doesn't reach its range, or is to the wrong

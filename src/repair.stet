@@ -36,7 +36,7 @@ pub fn find(plan: Plan) -> Plan? {
 
     found = repaired_at(plan, verdict, at) else continue
     rank = Rank {
-      has_new_extreme: found.proposed.any(versine => not known.has(versine)),
+      has_new_extreme: not known.takes_in(Span(found.proposed)),
       roughness: roughness(found.proposed, measured),
     }
 

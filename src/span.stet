@@ -19,3 +19,5 @@ pub fn Span.new(versines: [Versine]) -> Span {
 }
 
 pub fn Span.has(self, versine: Int) -> Bool { @lowest <= versine <= @highest }
+
+pub fn Span.takes_in(self, other: Span) -> Bool { @has(other.lowest) and @has(other.highest) }
