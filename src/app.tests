@@ -6,78 +6,58 @@ import ./samples {
 }
 import ./sheet
 
-test "suggestions reach an accepted plan in no more steps than they promised" (samples: Samples) {
-  var app = App.new(plan_that_opens(samples))
-  app.suggest()
-  while app.mode is :searching(_) { app.keep_searching() }
-  promised = if app.mode is :suggesting(goal) {
-    suggestion.changes_left(app.plan.proposed, goal.proposed)
-  } else {
-    0
-  }
-
-  for _ in 0..promised { app.follow() }
-  expect app.mode is :browsing
-  expect app.plan.is_accepted()
-}
-
 fn suggestions_left(app: App) -> Int {
   :suggesting(goal) = app.mode else return 0
   suggestion.changes_left(app.plan.proposed, goal.proposed)
 }
 
-// Follows every suggestion, checks by hand where they end, and undoes them all.
-fn follow_to_the_end(start: Plan) {
-  var app = App.new(start), followed = 0
+// Follows every suggestion. Returns how many there were, and the plan that they end at. They have
+// to count down to an accepted plan, and undoing them all has to bring back the start.
+fn suggested(start: Plan) -> (Int, Plan) {
+  var app = App.new(start)
   app.suggest()
   while app.mode is :searching(_) { app.keep_searching() }
   promised = suggestions_left(app)
-  while app.mode is :suggesting(_) {
+  for followed in 0..promised {
     expect suggestions_left(app) == promised - followed
     app.follow()
-    followed += 1
   }
 
-  expect by_hand.work_on(app.plan).is_accepted()
+  end = app.plan
+  expect app.mode is :browsing and end.is_accepted() and by_hand.work_on(end).is_accepted()
 
-  // Going back to the survey would be accepted too, but would throw her work away.
-  measured = start.measured()
-  expect smoothing.roughness(app.plan.proposed, measured) < smoothing.roughness(measured, measured)
-
-  for _ in 0..followed { app.undo() }
+  for _ in 0..promised { app.undo() }
   expect app.plan == start
+  (promised, end)
+}
+
+test "suggestions reach an accepted plan in no more steps than they promised" (samples: Samples) {
+  _ = suggested(plan_that_opens(samples))
+}
+
+// Going back to the survey would be accepted too, but would throw her work away.
+fn expect_to_end_smoother(start: Plan) {
+  ((_, end), measured) = (suggested(start), start.measured())
+  expect smoothing.roughness(end.proposed, measured) < smoothing.roughness(measured, measured)
 }
 
 test "suggestions close a real curve's design" (size: RealSize, seed: u64) {
-  follow_to_the_end(real_curve(size, seed))
+  expect_to_end_smoother(real_curve(size, seed))
 }
 
 test "suggestions close a real curve's average" (size: RealSize, seed: u64) {
   curve = real_curve(size, seed)
-  follow_to_the_end(curve.with_proposed(smoothing.averaged(curve.measured())))
+  expect_to_end_smoother(curve.with_proposed(smoothing.averaged(curve.measured())))
 }
 
 test "suggestions move a real curve clear of a platform" (size: RealSize, seed: u64) {
-  follow_to_the_end(crept_curve(size, seed))
+  expect_to_end_smoother(crept_curve(size, seed))
 }
 
 test "suggestions close a curve of 200 stations, most of which are over their limits" {
   curve = real_curve(200, 200)
   expect curve.verdict().over_limit > 100
-  follow_to_the_end(curve)
-}
-
-// Follows every suggestion. Returns how many there were, and the plan that they end at.
-fn suggested(start: Plan) -> (Int, Plan) {
-  var app = App.new(start), followed = 0
-  app.suggest()
-  while app.mode is :searching(_) { app.keep_searching() }
-  while app.mode is :suggesting(_) {
-    app.follow()
-    followed += 1
-  }
-
-  (followed, app.plan)
+  expect_to_end_smoother(curve)
 }
 
 // The accepted design for a curve of 201 stations, on which every fourth lies 10 mm out of line.
@@ -127,8 +107,8 @@ test "any slip of one millimeter takes one suggestion" (
     added => plan.propose(at, survey.Versine(plan.proposed[at] + added))
   }
 
-  (count, end) = suggested(plan)
-  expect count == 1 and by_hand.work_on(end).is_accepted()
+  (count, _) = suggested(plan)
+  expect count == 1
 }
 
 // The most that any station's shift differs between two plans.
@@ -154,6 +134,5 @@ test "after a few slips, the suggestions end as near her shifts as taking them b
   }
 
   (count, end) = suggested(plan)
-  expect by_hand.work_on(end).is_accepted()
   expect widest_gap(plan, end) <= widest_gap(plan, settled) and count <= slips
 }

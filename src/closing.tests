@@ -60,10 +60,7 @@ test "one millimeter is all that's suggested, even if it makes a new extreme" {
   expect is_repaired_past_an_extreme(plan) and accepted_plan_near(plan).proposed == [-1, 11, 0]
 }
 
-test "any proposal can be closed, with no new extreme unless a range forces a shift" (
-  samples: Samples,
-) {
-  plan = plan_from(samples)
+fn expect_closed_with_no_new_extreme(plan: Plan) {
   if not by_hand.has_a_plan(plan.stations) {
     expect begin(plan) is none
     return
@@ -71,7 +68,7 @@ test "any proposal can be closed, with no new extreme unless a range forces a sh
 
   closed = accepted_plan_near(plan)
   var known = plan.measured() + plan.proposed
-  if samples.any(sample => not sample.limit.allows(0)) {
+  if plan.stations.any(station => not station.limit.allows(0)) {
     known += starting_plan.find(plan)?.proposed else panic("the search had a start")
   }
 
@@ -80,18 +77,18 @@ test "any proposal can be closed, with no new extreme unless a range forces a sh
   expect closed.proposed.all(new => known.any(was => was <= new) and known.any(was => was >= new))
 }
 
-// Most generated surveys have a range, so the test above seldom gets a long one with none.
-test "with no range, any proposal can be closed with no new extreme" (samples: Samples) {
+test "any proposal can be closed, with no new extreme unless a range forces a shift" (
+  samples: Samples,
+) {
+  expect_closed_with_no_new_extreme(plan_from(samples))
+
+  // Most generated surveys have a range, so a long one with none would seldom be tried.
   var plain = copy samples
   for at, sample in samples {
     if sample.limit is :range(_, _) { plain[at].limit = unlimited }
   }
 
-  plan = plan_from(plain)
-  (closed, known) = (accepted_plan_near(plan), (plan.measured() + plan.proposed).sorted())
-  expect closed.is_accepted()
-  if is_repaired_past_an_extreme(plan) { return }
-  expect closed.proposed.all(versine => known[0] <= versine <= known[known.size - 1])
+  expect_closed_with_no_new_extreme(plan_from(plain))
 }
 
 test "on a short curve, trying every shift finds nothing closer" {
