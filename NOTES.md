@@ -29,14 +29,15 @@ Surveys:
 - A range that holds no even shift and is at an end station is refused for the first of those.
 
 The screen:
-- A station's second sum adds up the first sums before it. Both sums must be 0 at the last station.
 - Shared words are left out of names from the start first, and then from the end, for as long as
   each name keeps a word.
 - The two diagrams give way to the worksheet on a short screen, such as one of 80 by 18.
 - The help page says which way inward is where versines are negative, and that roughness counts the
   joins. It scrolls, and none of it is cut off at 80 by 24.
 
-Typing and quitting:
+Changes and quitting:
+- Averaging puts each versine within 1 mm of the 1-2-1 average of it and its neighbors.
+- A move is only refused if a versine would pass 9999 mm either way.
 - A typed versine is read as it would be in a survey, so 12.5 is refused.
 - The keys that choose a station finish a number even at an end of the survey. The wheel there, or a
   click on the highlighted station, chooses no other station, so she goes on typing.
@@ -50,6 +51,7 @@ Typing and quitting:
 Designs:
 - While she's designing, only the Next column and the sentence are about the design. The title, the
   diagrams and the three checks are about her proposal.
+- A design doesn't change which move `.` repeats.
 - Marks that share a station show in the order `[1234]`.
 - A design that changes nothing leaves the Moved column blank.
 
@@ -62,6 +64,6 @@ Suggestions:
   range forces a shift, that span widens to take in the versines of the plan that the search starts
   from, which shifts each station as little as it can. A repair of one millimeter only leaves the
   span if every such repair does.
-- Of two such repairs that are equally smooth, the one at the later station is taken.
+- Of two repairs of one millimeter that are equally smooth, the later one is taken.
 - A suggested move that she follows is her last move, so `.` repeats it.
 - While a long search runs, Enter does nothing, since there's no suggestion to follow yet.

@@ -1,35 +1,77 @@
 # versine
 
-A terminal program that teaches the hand method of realigning a railway curve. You load measured
-versines and propose smoother ones. It sums the differences twice and doubles them to get each
-station's sideways shift, and shows how each millimeter that you move carries the track beyond it.
+This is a terminal program that teaches a trainee the hand method of realigning a railway curve.
+
+A curve is surveyed at evenly spaced points, called *stations*. A string is stretched along the rail
+from the station before each one to the station after it, and the gap between the rail and the
+middle of the string is that station's *versine*. A sharper curve has larger versines, and a smooth
+one has versines that change evenly.
+
+You load the measured versines and propose smoother ones. The program works out how far the track
+would have to move sideways at each station, which is its *shift*, and shows how each millimeter
+that you change carries all the track beyond it. A station may have a *limit* on its shift, as it
+does beside a platform. A *bridge* is a station where the track can't move at all.
+
+The survey and your proposal together make a *plan*. It's *accepted* when the new track rejoins the
+old and every shift is within its limit. On the worksheet, the track rejoins when both running sums,
+Sum 1 and Sum 2, are 0 at the last station. Those two sums and the limits are the *three checks*.
+
+## A first lesson
+The survey in curves/example.csv has a kink at station C and a bridge at station E. All lengths are
+whole millimeters.
+
+    station,versine,limit
+    A,0,
+    B,4,10
+    C,16,10
+    D,4,10
+    E,8,bridge
+    F,0,
+
+Build the program and open that survey, in a terminal of at least 80 by 24.
 
     stet build
-    tmp/main                      # the built-in practice curve
-    tmp/main curves/practice.csv  # a survey from a file
+    tmp/main curves/example.csv
 
-It fits a terminal of 80 by 24. For a first lesson:
+1. Press `a` to average each versine with its neighbors. The curve is smoother, but the bridge would
+   move by 4 mm, so the plan is NOT ACCEPTED.
+2. Press ↓ to choose station B, and Space to pick up a millimeter. Press ↓ twice, and the Next
+   column shows what it would do at station D. Press Space to put it down. The bridge now stays
+   where it is, but Sum 2 ends at -2, so the track misses the old line.
+3. Press `s` for suggested moves. There are two, and Enter follows each. The plan is ACCEPTED.
+4. Press `q` and then `y` to quit. The program prints your worksheet.
 
-1. Press `a` twice to average the versines. The curve is smoother, but the bridge would move.
-2. Press `w`, then Space repeatedly, to fill in the sums a cell at a time. Escape goes back.
-3. Press Space to pick up a millimeter, ↓ to see what it would do, and Space to put it down.
-4. Press `s` for a suggested move, and Enter to follow each one, until the plan is accepted.
+```
+Station  Meas  Prop  Diff  Sum 1  Sum 2  Shift  Limit
+      A     0     1     1      1      0      0
+      B     4     5     1      2      1      2  10
+      C    16    10    -6     -4      3      6  10
+      D     4     9     5      1     -1     -2  10
+      E     8     7    -1      0      0      0  bridge
+      F     0     0     0      0      0      0
 
-You can also type a station's versine and press Enter. ↑, ↓ and any other way of choosing another
-station first finish the number, just as Enter does. `d` lays out a whole design, `u` undoes, and `?`
-lists every key.
+✓ Sum 1 closes at 0
+✓ Sum 2 closes at 0
+✓ Every shift is within its limit
+ACCEPTED
+```
 
-`q` quits and prints the worksheet. No file is ever written, so if your proposal differs from the one
-that was loaded, it asks first. Then `y` quits, and any other key takes you back. Ctrl-C never asks.
+Diff is the proposed versine less the measured one. Sum 1 adds up the differences down to its own
+row, and Sum 2 adds up Sum 1 in the rows above. The shift is twice Sum 2, and a positive one is
+inward. So station C moves 6 mm inward, and station D moves 2 mm outward.
+
+Run `tmp/main` with no file for a longer practice curve. These keys are useful too:
+- `w` walks through the sums. Space fills in a cell at a time, and Escape goes back.
+- You can type a station's versine and press Enter. Choosing another station first finishes the
+  number, just as Enter does.
+- `d` lays out a whole design, `u` undoes a change, and `?` lists every key.
+
+No file is ever written, so `q` asks first if your proposal differs from the one that was loaded.
+Then `y` quits, and any other key takes you back. Ctrl-C never asks.
 
 ## A survey
-A survey is a CSV file with a row for each station, in order. Lengths are whole millimeters. It
-has 1 to 2,000 stations, and a longer one is refused at the line of its 2,001st.
-
-    station,versine,limit,proposed
-    A,0,,3
-    B,12,in 10 out 40,6
-    C,0,bridge,3
+A survey is a CSV file with a row for each station, in order. It has 1 to 2,000 stations, and a
+longer one is refused at the line of its 2,001st. These are its columns.
 
 | Column | Holds | If it's blank or left out |
 |-|-|-|
@@ -38,9 +80,8 @@ has 1 to 2,000 stations, and a longer one is refused at the line of its 2,001st.
 | `limit` | The largest shift: `50` either way, `in 10`, `out 40` or both of those. `bridge` allows no shift. A range, `out 10 to 30` or `in 10 to 30`, gives the least shift too | Unlimited |
 | `proposed` | A versine to start from | The measured one |
 
-A positive shift is inward. "In" and "out" each keep to one side of the track all along the survey.
-So inward is toward the center where versines are positive, and away from it where they're negative,
-as on a reverse curve.
+"In" and "out" each keep to one side of the track all along the survey. So inward is toward the
+center where versines are positive, and away from it where they're negative, as on a reverse curve.
 
 With a range, the shift has to be to that side, by at least the first number and at most the second.
 Both are from 0 to 999, and the first can't be the larger. So `in 0 to 30` lets the track stay or go
@@ -49,30 +90,32 @@ limit, but if it doesn't reach the range, or is to the wrong side, the printed w
 walkthrough call it "short".
 
 A survey is refused if no plan for it would be accepted. The message gives the line of the first
-range that holds no even shift, or that would move an end station, and says which. If there's no such
-range, it says that meeting the ranges would take a versine past 9999, and gives the line of the
-first range that forces a shift.
+range that holds no even shift, or that would move an end station, and says which. If there's no
+such range, it says that meeting the ranges would take a versine past 9999, and gives the line of
+the first range that forces a shift.
 
 When the names don't all fit on the screen, the words that all of them share at the start and at the
 end are left out, so `Up Main km 112+010 left rail` may show as `112+010`. A name that's still too
-long loses its middle, so long names that differ only there can still look alike. The limit is the
+long loses its middle, so long names that differ only there can still look alike. A name gets the
 room that the numbers and limits leave, and never under 12 columns. On a screen of 80, that's 26 at
-most, or 19 beside a limit of `out 10 to 30`. Sentences and the printed worksheet have names in full.
+most, or 19 beside a limit of `out 10 to 30`. Sentences and the printed worksheet have whole names.
 
 ## Laying out a design
-A design is a straight, a transition, a circle, a transition and a straight. You pick its four
-corners, and the circle's versine is worked out from the total. For a lesson on the practice curve:
+A design is a straight, a transition, a circle, a transition and a straight. The versines are equal
+all along the circle, and a transition leads evenly from the straight's versine to the circle's. You
+pick the four *corners* where those parts meet, and the circle's versine is worked out from the
+total. Try it on the practice curve:
 
 1. Press `d`. Choose station 1 and press `1`. Likewise put `2` at 7, `3` at 12 and `4` at 19.
-2. The Next column shows what that design would do. The sentence gives a circle of 63 mm, with Sum 2
-   ending at 94, 10 stations over their limits, and roughness 46.
+2. The Next column shows what that design would do. The sentence below the worksheet gives a circle
+   of 63 mm, with Sum 2 ending at 94, 10 stations over their limits, and roughness 46.
 3. Try corner 3 at station 13. The circle is now 61, and Sum 2 would end nearer 0, at -44.
 4. Press Enter to lay it out. It's NOT ACCEPTED, since Sum 2 is open and 12 stations are over.
 5. Press `s`, and follow the suggestions until it's ACCEPTED.
 
 Escape leaves without changing your proposal, and one `u` takes a whole design back. To take a
 reverse or compound curve in parts, put the ends of each stretch with `[` and `]`. They begin at the
-survey's ends. All six marks are remembered until you quit.
+survey's ends. Those two and the corners are the six *marks*, which are remembered until you quit.
 
 The marks have to be in the order `[` ≤ 1 < 2 ≤ 3 < 4 ≤ `]`. Then:
 - From `[` to corner 1, every station gets the versine now proposed at `[`. From corner 4 to `]`,
@@ -85,8 +128,9 @@ The marks have to be in the order `[` ≤ 1 < 2 ≤ 3 < 4 ≤ `]`. Then:
 - What's still missing or extra is added or removed, 1 mm a station, in one unbroken run centered
   between corners 1 and 4. If it can't be centered, it lies half a station nearer corner 1.
 
-If you measured 0 4 13 9 12 7 0, with corners at 0, 2, 4 and 6, a circle of 11 gives 0 5 11 11 11 5 0.
-That's 2 mm short of 45, where 12 would be 3 mm over, so the design is 0 5 12 12 11 5 0.
+If you measured 0 4 13 9 12 7 0, with corners at 0, 2, 4 and 6, a circle of 11 gives the versines
+0 5 11 11 11 5 0. That's 2 mm short of 45, where 12 would be 3 mm over, so the design is
+0 5 12 12 11 5 0.
 
 If a corner is unplaced, the marks are out of order, or the circle's versine or any other would pass
 9999 either way, the sentence says so, and Enter does nothing. On 2,000 stations, the preview
@@ -136,75 +180,37 @@ examples, and another proposal may take longer.
 
 While it searches, a key waits a few tenths of a second, and Escape gives the search up.
 
-## What's checked
-These rules are proved for every survey. They're about what the program works out. Reading the file
-and the keys, and showing the answers, are only tested, as is all else in the last list below.
+## What's proved and what's only tested
+The compiler proves the rules in this first list for every survey. They're about what the program
+works out, and not about how it's shown.
 
-The worksheet and the verdict:
-- A limit's words are read as one of the forms above, or refused. Only a blank means no limit.
-- Each shift is twice the second running sum of the differences.
-- A plan is accepted exactly when both sums end at zero and every shift is within its limit. The
-  three checks are given the right ends of both sums, and the right count of stations over their limits.
-- A plan is never accepted while a shift is outside its range. A shift counts as short exactly when
-  it doesn't reach its range, or is to the wrong side.
-- An accepted plan moves no bridge and neither end, and measuring the shifted track with a string
-  would give the proposed versines.
-- Roughness follows the rule above. It's never less than the gap between the proposed and the
-  measured versine at either end, so a jump at a join can't score 0.
-- A plan is called plain ACCEPTED exactly when it's accepted and less rough than the survey, with
-  both joins counted. It's called NOT ACCEPTED exactly when it isn't accepted, whatever its roughness.
-
-Your changes:
-- Moving a millimeter changes just its two stations' versines, and keeps the total. It's refused
-  only if a versine would pass 9999 mm either way.
-- A move leaves the track before its two stations alone, and shifts all the track beyond them alike,
-  by the amount and to the side that its sentence gives. A typed versine swings the track beyond it
-  as its sentence says.
-- Averaging keeps the total too, and puts each versine within 1 mm of the 1-2-1 average of it and
-  its neighbors. A reset brings back the measured versines.
-- The numbers for the Next column are what the pending change would do to each shift, and those for
-  Moved are what the last change did.
-- A number that you're typing is always for the station that's chosen. Choosing another first
-  finishes it.
-- No action changes the survey. Each change to the proposal is kept, and undo brings back the plans
-  in reverse order.
-
-Designs:
-- After a design is laid out, the proposed total is the measured total. No versine has changed at
-  the stretch's ends or outside them.
-- Enter lays out the very design that was previewed, and each shift changes by its number in the
-  Next column. If there's no preview, Enter does nothing.
-- No other circle within 9999 brings the total nearer, and a tie goes to the one nearer 0. This
-  assumes that the design's shape is right, which is only tested.
-- The marks only move when you place one. A design doesn't change which move `.` repeats.
-
-Suggestions:
-- Every survey that opens has an accepted plan, and the check of its ranges refuses none that has
-  one. With no range, there always is one.
-- If your plan isn't accepted, you get suggestions. If one millimeter would put it right when you
-  ask, you get just one.
-- Each suggestion that you follow leaves exactly one fewer to go, and the last leaves an accepted
-  plan.
-- Finding and following them can't crash, unless memory runs out.
+- **The worksheet is right.** Each shift is twice the second running sum. A plan is accepted exactly
+  when both sums end at 0 and every shift is within its limit, and it's plain ACCEPTED exactly when
+  it's also less rough than the survey.
+- **An accepted plan works on the ground.** It moves no bridge and neither end, and it meets every
+  range. Measuring the shifted track with a string would give the proposed versines.
+- **A change does what it says.** Moving a millimeter changes just its two stations, and neither
+  that nor averaging changes the total. The Next and Moved columns are given the true change in each
+  shift. A typed versine is proposed at the chosen station.
+- **Your work is safe.** Nothing changes the survey, and undo brings back each earlier proposal.
+- **A design is the one that was previewed.** It brings the proposed total to the measured total,
+  and changes no versine at its stretch's ends or beyond them.
+- **The suggestions get there.** Every survey that opens has an accepted plan, and each suggestion
+  that you follow leaves one fewer to go until you reach one. If one millimeter would do when you
+  ask, you get just one. Finding and following them can't crash, unless memory runs out.
 
 These are only tested:
-- Reading a file into stations, with their names, their versines and the words of their limits.
-- The line and the reason that are given for a survey that no plan can meet.
-- Which action each key calls, and which stations and versine it means. That includes when `q` asks.
-- That the rest of the program doesn't crash.
-- That the screen keeps a long search going, and reads keys meanwhile.
-- All that's drawn or printed, including the walkthrough, which stations are labeled "short", and
-  the numbers in the sentence that previews a design. That sentence, the worksheet, the three checks,
-  both roughnesses and the verdict on the screen are compared with a separate working by hand, after
-  generated moves, entries, designs and undos.
-- A design's shape: that its straights, transitions and circle lie between the corners that you
-  marked, how its transitions are rounded, and where its run of single millimeters lies. That's
-  compared with a working by hand on generated curves.
-- That a mark's key moves no other mark, and that you get a design whenever your marks allow one.
-  Only part of that is proved: once the marks have been found in order, a design is only refused if
-  its circle or a straight would reach 9999 either way.
-- That averaging smooths a rough curve. It can make one that's already smooth a little rougher.
-- That the suggestions end close to your versines and your shifts, and which single millimeter they
-  pick. Also that they take no versine beyond the highest or the lowest that's measured or proposed,
-  unless a range or a single millimeter forces it. They're followed to the end on generated curves of
-  30 to 200 stations, with no limits, or with bridges, tight limits and ranges.
+
+- **Reading the survey and the keys.** That includes the line and the reason in a refusal, what each
+  key does, and when `q` asks.
+- **All that's drawn or printed.** After generated moves, entries, designs and undos, the screen's
+  worksheet, checks, roughnesses and verdict are compared with a separate working by hand.
+- **A design's shape,** which is compared with a working by hand too, and that you get a design
+  whenever your marks allow one.
+- **How good the help is.** Tests on generated curves check that averaging smooths a rough curve,
+  and that the suggestions end near your proposal. Averaging can make a smooth curve a little
+  rougher.
+- **That the rest of the program doesn't crash,** and that it reads keys during a long search.
+
+`stet prove --list-claims` lists all that's proved, in detail. To check it all, run
+`stet prove --thorough` and then `stet test --thorough --scripts`. AGENTS.md has a map of the code.

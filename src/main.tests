@@ -2,6 +2,7 @@
 import sockets { FakeSignals }
 import system { FakeDisk, FakeEnv, FakeLog, FakeStdin, FakeStdout }
 import unix { FakeTerminal }
+import ./on_screen/lesson { down }
 
 with Env = FakeEnv.new(),
   Fs, Disk = FakeDisk.new(),
@@ -77,6 +78,19 @@ test "the worksheet closes up the spaces in a name, and numbers a station that h
   for row in ["\nUp Main 1     0 ", "\n        1    12 ", "\n        C     0 "] {
     expect Stdout.out.contains(row)
   }
+}
+
+const example: Str = embed "../curves/example.csv"
+const readme: Str = embed "../README.md"
+
+test "README.md's first lesson prints the worksheet that it shows" {
+  run_as_written()
+  Env.arguments = ["example.csv"]
+  Fs.files["example.csv"] = copy example.bytes
+  Stdin.after(1s, "a{down} {down}{down} s\r\rqy")
+  expect main() == 0
+  expect readme.contains(example.lines().join("\n    "))
+  expect Stdout.out.ends_with(readme.split_text("```\n").get(1) else panic("it has no worksheet"))
 }
 
 test "a bad command line is refused" {
