@@ -37,6 +37,7 @@ proof fn an_accepted_plan_passes(plan: Plan, gates: [Gate]) {
   require plan.is_accepted() and are_gates_for(gates, plan)
   claim passes(line_of(plan), gates)
 
+  // The line bends by just the differences, so its versines are the plan's, which are in range.
   line = line_of(plan)
   prove every at in 1..=plan.size() {
     line[at - 1] - 2 * line[at] + line[at + 1] == plan.differences()[at - 1]
